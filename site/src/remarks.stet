@@ -67,14 +67,14 @@ pub fn Remark.is_true_of(self, chart: Chart) -> Bool {
   }
 }
 
-fn score_on(chart: Chart, song: Song, week: LaterWeek, honor: Honor) -> Int {
-  honor.score(chart.place(song, week - 1), chart.place(song, week))
+pub fn Honor.score_on(self, chart: Chart, song: Song, week: LaterWeek) -> Int {
+  @score(chart.place(song, week - 1), chart.place(song, week))
 }
 
 fn wins_alone(chart: Chart, song: Song, week: LaterWeek, honor: Honor) -> Bool {
-  best = score_on(chart, song, week, honor)
+  best = honor.score_on(chart, song, week)
   best > 0
-    and every other in 0..max_songs { other == song or score_on(chart, other, week, honor) < best }
+    and every other in 0..max_songs { other == song or honor.score_on(chart, other, week) < best }
 }
 
 fn replaces(chart: Chart, song: Song, rival: Song, week: LaterWeek) -> Bool {
