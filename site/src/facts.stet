@@ -1,10 +1,11 @@
-// Every remark comes down to a few facts, of just four kinds, which are all that the solver knows.
+// Every remark comes down to a few facts, of just five kinds, which are all that the solver knows.
 import ./chart { Chart, LaterWeek, Place, Song, off_chart, week_count }
 import ./options { Options, Spot }
 import ./remarks { Distance, Honor, WeekCount }
 
 pub type Fact =
   | within(spot: Spot, band: Band)
+  | outside(spot: Spot, band: Band)
   | related(first: Spot, relation: Relation, second: Spot)
   | outscores(song: Song, rival: Song, week: LaterWeek, honor: Honor)
   | spends(song: Song, band: Band, least: WeekCount, most: WeekCount)
@@ -14,19 +15,20 @@ pub data Band { best: Place, worst: Place }
 
 pub fn Band.has(self, place: Place) -> Bool { @best <= place <= @worst }
 
-pub type Relation = above | above_by(Distance) | differs
+pub type Relation = above | not_above | above_by(Distance)
 
 fn Relation.holds(self, first: Place, second: Place) -> Bool {
   match self {
     :above => first < second < off_chart
+    :not_above => not (first < second < off_chart)
     :above_by(distance) => max(first, second) < off_chart and second - first == distance
-    :differs => first != second
   }
 }
 
 pub spec fn Fact.holds(self, chart: Chart) -> Bool {
   match self {
     :within(spot, band) => band.has(spot.on(chart))
+    :outside(spot, band) => not band.has(spot.on(chart))
     :related(first, relation, second) => relation.holds(first.on(chart), second.on(chart))
     :outscores(song, rival, week, honor) =>
       honor.score_on(chart, song, week) > honor.score_on(chart, rival, week)
@@ -43,6 +45,7 @@ pub fn Fact.might_be(self, truth: Bool, options: Options) -> Bool {
 
   match self {
     :within(spot, band) => might_be_within(options, spot, band, truth)
+    :outside(spot, band) => might_be_within(options, spot, band, not truth)
     :related(first, relation, second) => might_relate(options, first, relation, second, truth)
     :outscores(song, rival, week, honor) => {
       own = scores(options, song, week, honor)
@@ -63,7 +66,7 @@ pub fn Fact.might_be(self, truth: Bool, options: Options) -> Bool {
 // The spots whose places decide this fact.
 pub fn Fact.spots(self) -> List<Spot> {
   match self {
-    :within(spot, _) => [spot]
+    :within(spot, _) | :outside(spot, _) => [spot]
     :related(first, _, second) => [first, second]
     :outscores(song, rival, week, _) => [
       Spot { song, week: week - 1 },
