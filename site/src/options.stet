@@ -1,5 +1,5 @@
 // The places that each song could still have in each week, partway through working out a chart.
-import ./chart { Chart, Place, Shape, Song, Week, max_songs, off_chart, week_count }
+import ./chart { Chart, Place, Position, Shape, Song, Week, max_songs, off_chart, week_count }
 
 // One song in one week.
 pub data Spot { song: Song, week: Week }
@@ -72,4 +72,17 @@ pub fn Options.settle(edit self, spot: Spot, place: Place) {
   }
 
   @bits[spot.index()] = bit(place)
+}
+
+// Gives a position to one song, which shuts every other song out of it that week.
+pub fn Options.award(edit self, spot: Spot, position: Position) {
+  claim every chart: Chart {
+    if (old self).admits(chart) and spot.on(chart) == position { @admits(chart) }
+  }
+
+  for song in 0..max_songs {
+    if song != spot.song { @rule_out(Spot { song, week: spot.week }, position) }
+  }
+
+  @settle(spot, position)
 }
