@@ -1,5 +1,7 @@
 // Charts that are written out by hand, for other tests to share.
 import ./chart { Chart, Runs, Shape, Song, max_songs, off_chart, week_count }
+import ./clues { Clue }
+import ./remarks { Remark }
 
 pub const a: Song = 0
 pub const b: Song = 1
@@ -30,4 +32,22 @@ pub fn chart_from(weeks: Str, positions: Int, songs: Int) -> Chart? {
 //   No. 4 D E A E C G
 pub fn summer() -> Chart {
   chart_from("ABCD CBAE CBEA FGCE FEGC EFCG", 4, 7) else panic("the sample breaks a rule")
+}
+
+//   Week  1 2 3 4 5 6
+//   No. 1 A A A B C C
+//   No. 2 B B B C B D
+pub fn small_chart() -> Chart {
+  chart_from("AB AB AB BC CB CD", 2, 4) else panic("the sample breaks a rule")
+}
+
+// These lead to the small chart, and none of them can be spared.
+pub fn small_clues() -> List<Clue> {
+  [
+    Clue(Remark { song: b, news: :stays(2, 2, 0) }),
+    Clue(Remark { song: c, news: :enters_at(3, 2) }),
+    Clue(Remark { song: b, news: :swaps(4, c) }),
+    Clue(Remark { song: c, news: :moves(5, 0) }),
+    Clue(Remark { song: d, news: :peaks(2) }),
+  ]
 }
