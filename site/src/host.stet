@@ -1,0 +1,74 @@
+// Everything that the host would be willing to say about a chart.
+import ./chart { Chart, LaterWeek, Song, Week, off_chart, week_count }
+import ./remarks { Honor, News, Remark }
+
+pub fn fair_remarks(chart: Chart) -> List<Remark> {
+  claim every remark in result { remark.is_true_of(chart) }
+
+  var remarks = List<Remark>()
+  for song in 0..chart.shape.songs {
+    for news in ideas(chart, song) { remarks.push(Remark { song, news }) }
+  }
+
+  remarks.filter(remark => remark.is_true_of(chart) and not would_mislead(remark, chart))
+}
+
+// Some remarks are true to the letter, and still suggest something that isn't so.
+fn would_mislead(remark: Remark, chart: Chart) -> Bool {
+  song = remark.song
+  match remark.news {
+    // "Biggest" and "highest" suggest that there was a runner-up.
+    :wins(week, honor) => every other in 0..chart.shape.songs {
+      other == song or honor.score_on(chart, other, week) == 0
+    }
+    // "A third week at number two" suggests that there was no earlier spell there.
+    :stays(_, position, since) => chart.runs[song][..since].has(position)
+    // A song that's on the chart could be said to be above one that isn't.
+    :never_above(rival) => any week in 0..week_count {
+      chart.lists(song, week) and not chart.lists(rival, week)
+    }
+    else => false
+  }
+}
+
+// Things that might be said of a song, most of which aren't true.
+fn ideas(chart: Chart, song: Song) -> List<News> {
+  var rivals = List<Song>()
+  for rival in 0..chart.shape.songs {
+    if rival != song { rivals.push(rival) }
+  }
+
+  var found = rivals.map(rival => News.never_above(rival))
+  for position in 1..=chart.shape.positions { found.push(:peaks(position)) }
+  for weeks in 1..=week_count { found.extend([News.lasts(weeks), :reigns(weeks)]) }
+  for week in 0..week_count { found.append(standings(chart, week, rivals)) }
+  for week in 1..week_count { found.append(changes(chart, song, week, rivals)) }
+  found
+}
+
+fn standings(chart: Chart, week: Week, rivals: [Song]) -> List<News> {
+  var found = List<News>()
+  for position in 1..=chart.shape.positions { found.push(:sits(week, position)) }
+  for rival in rivals {
+    found.extend([News.beats(week, rival), :just_beats(week, rival)])
+  }
+
+  found
+}
+
+fn changes(chart: Chart, song: Song, week: LaterWeek, rivals: [Song]) -> List<News> {
+  var found: List<News> = [:enters(week), :drops_out(week), :climbs(week), :falls(week)]
+  for honor in Honor.all { found.push(:wins(week, honor)) }
+  for distance in -5..=5 { found.push(:moves(week, distance)) }
+  for position in 1..=chart.shape.positions {
+    found.push(:enters_at(week, position))
+    for since in 0..week { found.push(:stays(week, position, since)) }
+  }
+
+  for rival in rivals {
+    found.push(:replaces(week, rival))
+    if song < rival { found.push(:swaps(week, rival)) }
+  }
+
+  found
+}
