@@ -51,3 +51,14 @@ pub fn small_clues() -> List<Clue> {
     Clue(Remark { song: d, news: :peaks(2) }),
   ]
 }
+
+// The opposite of chart_from.
+pub fn spelled(chart: Chart) -> Text {
+  var text = ""
+  for week in 0..week_count {
+    for position in 1..=chart.shape.positions { text.push(u8('A' + chart.song_at(week, position))) }
+    text.push(' ')
+  }
+
+  text.trim()
+}

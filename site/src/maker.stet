@@ -1,0 +1,117 @@
+// Makes a tape's puzzle. Nothing here has to be trusted, since Puzzle.of has the last word.
+import random { Rng }
+import ./chart { Chart }
+import ./clues { Clue }
+import ./host { fair_remarks }
+import ./options { Options }
+import ./puzzle { Puzzle, lead_to, leave_only }
+import ./remarks { News, Remark }
+import ./solver { deduce }
+import ./summers { invent_chart }
+import ./tapes { Show, Tape }
+
+// How often each show's host turns to each topic. The later the hour, the fewer plain numbers.
+table Topic   | breakfast: Int | drivetime: Int | midnight: Int {
+  position    | 6              | 2              | 1
+  debut       | 4              | 2              | 1
+  arrival     | 1              | 2              | 2
+  departure   | 2              | 2              | 2
+  direction   | 1              | 1              | 2
+  distance    | 4              | 4              | 4
+  climber     | 4              | 5              | 6
+  other_honor | 3              | 4              | 6
+  streak      | 5              | 4              | 3
+  swap        | 4              | 5              | 5
+  takeover    | 1              | 2              | 3
+  order       | 1              | 1              | 1
+  neighbors   | 2              | 3              | 3
+  peak        | 1              | 2              | 3
+  total       | 1              | 1              | 2
+  rivalry     | 1              | 1              | 2
+}
+
+fn Topic.weight(self, show: Show) -> Int {
+  match show {
+    :breakfast => @breakfast
+    :drivetime => @drivetime
+    :midnight => @midnight
+  }
+}
+
+fn topic_of(news: News) -> Topic {
+  match news {
+    :sits(_, _) => :position
+    :enters_at(_, _) => :debut
+    :enters(_) => :arrival
+    :drops_out(_) => :departure
+    :climbs(_) | :falls(_) => :direction
+    :moves(_, _) => :distance
+    :wins(_, honor) => if honor == :biggest_climber { :climber } else { :other_honor }
+    :stays(_, _, _) => :streak
+    :swaps(_, _) => :swap
+    :replaces(_, _) => :takeover
+    :beats(_, _) => :order
+    :just_beats(_, _) => :neighbors
+    :peaks(_) => :peak
+    :lasts(_) | :reigns(_) => :total
+    :never_above(_) => :rivalry
+  }
+}
+
+// A summer is too dull to use unless it has all of these, and the host gets to them first.
+const headlines: List<Topic> = [:climber, :rivalry, :peak, :swap, :streak]
+
+pub fn make_puzzle(tape: Tape) -> Puzzle {
+  var rng = random.new(tape.seed())
+  loop {
+    chart = invent_chart(tape.show.shape(), edit rng)
+    remarks = fair_remarks(chart)
+    if not headlines.all(topic => remarks.any(remark => topic_of(remark.news) == topic)) {
+      continue
+    }
+
+    clues = say_enough(chart, running_order(remarks, tape.show, edit rng))
+    var needed = without_spares(chart, clues)
+    rng.shuffle(edit needed)
+    return Puzzle.of(chart, needed) else panic("the remarks don't lead to their chart")
+  }
+}
+
+// Puts all of the remarks in the order that the host would think of them.
+fn running_order(remarks: [Remark], show: Show, edit rng: Rng) -> List<Remark> {
+  var piles = Topic.all.map(topic => remarks.filter(remark => topic_of(remark.news) == topic))
+  for edit pile in piles { rng.shuffle(edit pile) }
+  hat = Topic.all.flat_map(topic => List.filled(topic.weight(show), topic))
+
+  var order = List<Remark>()
+  while order.size < remarks.size {
+    topic = headlines.get(order.size) else hat[rng.below(hat.size)]
+    if piles[Int(topic)].pop() is some(remark) { order.push(remark) }
+  }
+
+  order
+}
+
+// Takes remarks until they settle the chart. They will, since every position has one to itself.
+fn say_enough(chart: Chart, remarks: [Remark]) -> List<Clue> {
+  var clues = List<Clue>(), options = Options(chart.shape)
+  for remark in remarks {
+    clue = Clue(remark)
+    if clue.verdict(options) == :kept { continue }
+    clues.push(clue)
+    deduce(edit options, chart.shape, clues)
+    if leave_only(options, chart) { break }
+  }
+
+  clues
+}
+
+// Drops each clue that the rest can do without, apart from the headlines.
+fn without_spares(chart: Chart, take clues: List<Clue>) -> List<Clue> {
+  for index in reverse headlines.size..clues.size {
+    spare = clues.remove(index)
+    if not lead_to(chart, clues) { clues.insert(index, spare) }
+  }
+
+  clues
+}

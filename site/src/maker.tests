@@ -1,0 +1,21 @@
+import ./samples { spelled }
+
+test "a tape has every headline, and is short enough to read" {
+  tape = Tape { show: each(Show.breakfast, :drivetime, :midnight), number: each(1, 2, 3, 500, 999) }
+  puzzle = make_puzzle(tape)
+  topics = puzzle.clues.map(clue => topic_of(clue.remark.news))
+  expect puzzle.shape() == tape.show.shape()
+  expect headlines.all(topic => topics.has(topic))
+  expect topics.size <= 5 * tape.show.positions
+}
+
+// Saved games and shared links have only a tape's number, so a change here would spoil them.
+test "a tape always makes the same puzzle" {
+  puzzles = Show.all.map(show => make_puzzle(Tape { show }))
+  expect puzzles.map(puzzle => puzzle.clues.size) == [13, 19, 22]
+  expect puzzles.map(puzzle => spelled(puzzle.answer)) == [
+    "DBFE BEDF BEDA BDEC BEDC BDEC",
+    "ECFBH EFCBH EFHBC HFECD HCFEA CFHGA",
+    "IAGCBE IGADBC IGADBF GIABDF IGBHFA IBFHGJ",
+  ]
+}
