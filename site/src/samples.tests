@@ -1,4 +1,5 @@
 // Charts that are written out by hand, for other tests to share.
+import ./board { Board, Cell, Mark }
 import ./chart { Chart, Runs, Shape, Song, max_songs, off_chart, week_count }
 import ./clues { Clue }
 import ./remarks { Remark }
@@ -61,4 +62,21 @@ pub fn spelled(chart: Chart) -> Text {
   }
 
   text.trim()
+}
+
+// The week counts from 0, and the position from 1.
+pub fn mark(song: Song, week: Int, position: Int) -> Mark {
+  Mark { cell: Cell { week, position }, song }
+}
+
+// It's spelled as a chart is, with a dot for an empty cell.
+pub fn board_from(weeks: Str) -> Board {
+  var board = Board()
+  for week, word in weeks.words().list() {
+    for row, letter in word.bytes {
+      if letter != '.' { board.place(mark(letter - 'A', week, row + 1)) }
+    }
+  }
+
+  board
 }

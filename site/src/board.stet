@@ -1,0 +1,134 @@
+// The player's own copy of the chart, with its records and its pencil notes.
+import json { Json }
+import ./chart { Chart, Place, Position, Shape, Song, Week, max_positions, off_chart, week_count }
+import ./options { Options, Spot }
+
+pub data Cell { week: Week, position: Position }
+pub Cell is Json
+
+// A chart's cells, a week at a time.
+pub fn cells_of(shape: Shape) -> List<Cell> {
+  claim every cell: Cell { result.has(cell) == (cell.position <= shape.positions) }
+
+  var cells = List<Cell>()
+  for week in 0..week_count {
+    for position in 1..=shape.positions { cells.push(Cell { week, position }) }
+  }
+
+  cells
+}
+
+pub data Mark { cell: Cell, song: Song }
+pub Mark is Json
+
+pub type Board { pub readonly records: List<Mark> = [], notes: List<Mark> = [] }
+  // No position has two songs, and no song has two positions in one week.
+  // allow(slow-guard): A board has at most 36 records.
+  claim every record in @records {
+    every other in @records {
+      if record.cell.week == other.cell.week {
+        (record.cell == other.cell) == (record.song == other.song)
+      }
+    }
+  }
+
+pub Board is Json
+
+pub fn Board.new() -> Board { Board {} }
+
+pub fn Board.is_empty(self) -> Bool { @records.is_empty() and @notes.is_empty() }
+
+pub fn Board.song_at(self, cell: Cell) -> Song? {
+  @records.first_where(record => record.cell == cell)?.song
+}
+
+pub fn Board.position_of(self, song: Song, week: Week) -> Position? {
+  (try @records.first_where(
+    record => record.song == song and record.cell.week == week
+  )).cell.position
+}
+
+// The record replaces any that's in its cell, and leaves any other cell that it had that week.
+pub fn Board.place(edit self, mark: Mark) {
+  claim @song_at(mark.cell) == mark.song
+  claim every record in old @records { @records.has(record) or are_rivals(record, mark) }
+
+  @records.retain(record => not are_rivals(record, mark))
+  @records.push(mark)
+}
+
+// Takes away the cell's record, or its notes if it has no record.
+pub fn Board.erase(edit self, cell: Cell) {
+  if @song_at(cell) is none { @notes.retain(note => note.cell != cell) }
+  @records.retain(record => record.cell != cell)
+}
+
+// A note is pointless while its cell has a record, or its song has a position that week.
+pub fn Board.has_room_for(self, note: Mark) -> Bool {
+  not @records.any(record => are_rivals(record, note))
+}
+
+pub fn Board.toggle_note(edit self, mark: Mark) {
+  if @notes.has(mark) { @notes.retain(note => note != mark) } else { @notes.push(mark) }
+}
+
+// Pointless notes are only hidden, so that they come back if a record turns out to be wrong.
+pub fn Board.notes_at(self, cell: Cell) -> List<Song> {
+  @notes.filter(note => note.cell == cell and @has_room_for(note)).map(note => note.song).sorted()
+}
+
+fn are_rivals(mark: Mark, other: Mark) -> Bool {
+  mark.cell == other.cell or (mark.song == other.song and mark.cell.week == other.cell.week)
+}
+
+// A song is known to be off the chart only once the week is full without it.
+pub fn Board.known_place(self, shape: Shape, song: Song, week: Week) -> Place? {
+  if @position_of(song, week) is some(position) { return position }
+  if @is_week_full(shape, week) { off_chart } else { none }
+}
+
+pub fn Board.is_week_full(self, shape: Shape, week: Week) -> Bool {
+  every position in 1..=shape.positions { @song_at(Cell { week, position }) is not none }
+}
+
+// Whether this record brings back a song that has dropped out.
+pub fn Board.is_comeback(self, shape: Shape, record: Mark) -> Bool {
+  any week in 0..record.cell.week {
+    @known_place(shape, record.song, week) == off_chart
+      and any earlier in 0..week { @position_of(record.song, earlier) is not none }
+  }
+}
+
+pub fn Mark.is_right(self, chart: Chart) -> Bool {
+  chart.place(@song, @cell.week) == @cell.position
+}
+
+pub spec fn Board.agrees_with(self, chart: Chart) -> Bool {
+  every record in @records { record.is_right(chart) }
+}
+
+// What the records leave possible at a glance, with no reasoning from the remarks.
+pub fn Board.options(self, shape: Shape) -> Options {
+  claim every chart: Chart {
+    if chart.shape == shape and @agrees_with(chart) { result.admits(chart) }
+  }
+
+  var options = Options(shape)
+  for record in @records {
+    options.award(Spot { song: record.song, week: record.cell.week }, record.cell.position)
+  }
+
+  options
+}
+
+// Whether the board is this chart, in full.
+pub fn Board.shows(self, chart: Chart) -> Bool {
+  claim result == every cell: Cell {
+    if cell.position <= chart.shape.positions {
+      @song_at(cell) is some(song) and chart.place(song, cell.week) == cell.position
+    }
+  }
+
+  cells_of(chart.shape)
+    .all(cell => @song_at(cell) is some(song) and Mark { cell, song }.is_right(chart))
+}

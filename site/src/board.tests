@@ -1,0 +1,44 @@
+import ./samples { a, b, c, board_from, mark, small_chart }
+
+const top_two = Shape { positions: 2, songs: 4 }
+const first_cell = Cell { week: 0, position: 1 }
+
+test "a record moves within its week, and pushes out the one that was there" {
+  var board = board_from("AB AB")
+  board.place(mark(a, 0, 2))
+  expect board.song_at(first_cell) is none and board.position_of(b, 0) is none
+  expect board.position_of(a, 0) == 2 and board.position_of(a, 1) == 1
+}
+
+test "notes hide while a record makes them pointless, and then come back" {
+  var board = Board()
+  for song in [c, a, b, c] { board.toggle_note(mark(song, 0, 1)) }
+  expect board.notes_at(first_cell) == [a, b]
+  board.place(mark(a, 0, 2))
+  expect board.notes_at(first_cell) == [b]
+  board.place(mark(a, 0, 1))
+  expect board.notes_at(first_cell) == []
+  board.erase(first_cell)
+  expect board.notes_at(first_cell) == [a, b]
+  board.erase(first_cell)
+  expect board.is_empty()
+}
+
+test "a gap is a comeback only once there's no room in it" {
+  expect not board_from("AB .B AB").is_comeback(top_two, mark(a, 2, 1))
+  expect board_from("AB CB AB").is_comeback(top_two, mark(a, 2, 1))
+  expect board_from("A. .. CB .. A.").is_comeback(top_two, mark(a, 4, 1))
+  expect not board_from("AB CB AB").is_comeback(top_two, mark(c, 1, 1))
+}
+
+test "a board shows a chart only when it's full and right" {
+  expect board_from("AB AB AB BC CB CD").shows(small_chart())
+  expect not board_from("AB AB AB BC CB C.").shows(small_chart())
+  expect not board_from("AB AB AB BC CB DC").shows(small_chart())
+}
+
+test "a saved board that has a song twice in a week is refused" {
+  saved = json.encode(board_from("AB"))
+  expect json.try_decode<Board>(saved) == board_from("AB")
+  expect json.try_decode<Board>(saved.replace(`"song":1`, `"song":0`)) is none
+}
