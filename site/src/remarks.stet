@@ -92,6 +92,16 @@ pub fn Remark.week(self) -> Week? {
   }
 }
 
+pub fn Remark.rival(self) -> Song? {
+  match @news {
+    :swaps(_, rival) | :replaces(_, rival) | :never_above(rival) => rival
+    :beats(_, rival) | :just_beats(_, rival) => rival
+    else => none
+  }
+}
+
+pub fn Remark.names(self, song: Song) -> Bool { @song == song or @rival() == song }
+
 // The host's rules, stated without the scores that the code uses to keep them.
 
 spec fn can_say(chart: Chart, song: Song, news: News) -> Bool {

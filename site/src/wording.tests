@@ -1,0 +1,69 @@
+import ./samples { a, b }
+import ./singles { letter_of }
+
+// Every way of saying this about A, with letters for titles.
+fn said(news: News) -> Text {
+  lines = List.filled_by(ways_to_say(news).size, variety => {
+    var line = ""
+    for piece in line_for(Remark { song: a, news }, variety) {
+      match piece {
+        :words(words) => line.add(words)
+        :title(song) => line.add(letter_of(song))
+      }
+    }
+
+    line
+  })
+
+  lines.join(" / ")
+}
+
+test "a move has its direction and its distance" {
+  expect said(:moves(1, 2)) == "Up two places, here comes A. / A climbs two places this week."
+  expect said(:moves(1, -1))
+    == "Down one place, but still with us, it's A. / A slides one place down the chart."
+  expect said(:moves(1, 0)) == "A is a non-mover. / A is right where we left it last week."
+  expect said(:climbs(1)) == "A is on the way up this week. / Here's a climber for you, A."
+  expect said(:falls(1)).starts_with("A is down on last week")
+}
+
+test "a streak counts the week that it began" {
+  expect said(:stays(3, 2, 1))
+    == "A third straight week at number two for A. / A is number two for the third week running."
+}
+
+test "a song and its rival are the right way round" {
+  expect said(:replaces(1, b))
+    == "A takes the spot that B had last week. / Where B stood last week, you'll now find A."
+  expect said(:beats(1, b))
+    == "Both are on the chart, but A is somewhere above B. / B makes the chart, though not as high as A."
+  expect said(:just_beats(1, b))
+    == "A is just one place above B. / One place behind A, and breathing down its neck, is B."
+  expect said(:never_above(b))
+    == "A was never above its great rival, B. / Try as it might, A never got above B."
+}
+
+test "positions and totals are spelled out" {
+  expect said(:sits(1, 4)).starts_with("At number four,")
+  expect said(:enters_at(1, 3)).starts_with("Straight in at number three,")
+  expect said(:peaks(6)).starts_with("A peaked at number six.")
+  expect said(:lasts(1)).starts_with("A spent exactly one week on the chart.")
+  expect said(:reigns(2)) == "In all, A had two weeks at number one."
+}
+
+test "each honor goes by its own name" {
+  expect said(:wins(1, :biggest_climber)).starts_with("This week's biggest climber is A!")
+  expect said(:wins(1, :biggest_faller)).contains("biggest faller, it's A.")
+  expect said(:wins(1, :highest_entry)).starts_with("This week's highest new entry is A.")
+}
+
+test "only an honor is called biggest or highest, and a line names just its own songs" (
+  news: News,
+) {
+  // The host counts a streak only from an earlier week.
+  if news is :stays(week, _, since) and since >= week { return }
+  for way in ways_to_say(news) {
+    expect (way.contains("biggest") or way.contains("highest")) == (news is :wins(_, _))
+    expect way.has('$') and way.has('%') == (Remark { song: a, news }.rival() is not none)
+  }
+}
