@@ -1,10 +1,10 @@
 // The station's archive. A tape's show and number always make the same puzzle.
 import ./chart { Shape }
 
-pub table Show | title: Str  | level: Str | positions: Int | songs: Int {
-  breakfast    | "Breakfast" | "easy"     | 4              | 6
-  drivetime    | "Drivetime" | "medium"   | 5              | 8
-  midnight     | "Midnight"  | "hard"     | 6              | 10
+pub table Show | title: Str  | host: Str       | level: Str | positions: Int | songs: Int {
+  breakfast    | "Breakfast" | "Sunny Delgado" | "easy"     | 4              | 6
+  drivetime    | "Drivetime" | "Rex Halloway"  | "medium"   | 5              | 8
+  midnight     | "Midnight"  | "Velvet Okoro"  | "hard"     | 6              | 10
 }
 
 pub fn Show.shape(self) -> Shape { Shape { positions: @positions, songs: @songs } }

@@ -132,3 +132,22 @@ fn ways_to_honor(honor: Honor) -> List<Text> {
     ]
   }
 }
+
+const openers: List<Text> = [
+  "It's a scorcher out there, folks.",
+  "Live from the end of the pier.",
+  "Somebody's left a kayak in reception.",
+  "A gull has got into the studio again.",
+  "Hello to all on the coast road.",
+  "Rain stopped play, but not the music.",
+  "My producer is asleep. Let's go!",
+  "Mind the jellyfish, bathers.",
+  "The fan is broken and so is the kettle.",
+  "Happy birthday to Gran in chalet nine.",
+  "Sand in the turntable, so bear with me.",
+  "Keep those postcards coming.",
+  "Don't touch that dial.",
+]
+
+// How the host opens a show. It never says anything about the chart.
+pub fn small_talk(variety: Size) -> Text { openers[variety % openers.size] }

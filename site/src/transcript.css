@@ -1,0 +1,48 @@
+.transcript {
+  --pale-ink: #70605a;
+  display: flex;
+  flex-direction: column;
+  overflow: hidden;
+  border-radius: 6px;
+  background: var(--cream);
+  color: var(--ink);
+  box-shadow: 0 1rem 2.5rem #0007;
+}
+
+header {
+  padding: 1.25rem 1.1rem 0.6rem;
+  border-bottom: 1px solid #0002;
+  background: linear-gradient(#d8432f 0 4px, #f0842c 0 8px, var(--lamp) 0 12px, transparent 0);
+}
+
+h2 { margin: 0; font: 800 1.15rem/1.3 var(--font-heading); color: inherit }
+header p { margin: 0; font-size: 0.8rem; color: var(--pale-ink) }
+
+.pages { position: relative; overflow-y: auto; padding: 0 0.6rem 1rem; outline-offset: -2px; scrollbar-width: thin }
+
+h3 { display: flex; align-items: baseline; gap: 0.6rem; margin: 0.7rem 0.5rem 0.15rem; font-family: var(--font-sans) }
+h3 small { font-size: 0.78rem; font-style: italic; font-weight: 400; color: var(--pale-ink) }
+
+.stamp {
+  flex: none;
+  font-size: 0.72rem;
+  font-weight: 800;
+  letter-spacing: 0.1em;
+  text-transform: uppercase;
+  color: #b23320;
+}
+
+ul { margin: 0; padding: 0; list-style: none }
+li { margin: 0; padding: 0.2rem 0.5rem; border-radius: 5px; font: 0.84rem/1.55 var(--font-typed) }
+li p { margin: 0 }
+.static { color: var(--pale-ink) }
+
+.title {
+  display: inline-block;
+  padding: 0 0.4em;
+  border-radius: 4px;
+  background: var(--song);
+  color: var(--ink);
+  font: 700 0.8rem/1.45 var(--font-sans);
+  white-space: nowrap;
+}

@@ -1,0 +1,54 @@
+// The typed-up tape: everything that the host said, a week at a time.
+import ./chart { Song, Week, week_count }
+import ./game
+import ./wording { line_for, small_talk }
+
+pub view Transcript() {
+  <section class="transcript light" aria-label="Transcript" key={game.tape.seed()}>
+    <header>
+      <h2>"{game.tape.show.host}'s Top {game.shape.positions}"</h2>
+      <p>"{game.tape.show.title} show, tape {game.tape.number}. Every word is true."</p>
+    </header>
+    <div class="pages" tabindex="0">
+      for week in 0..week_count {
+        <h3>
+          <span class="stamp">"Week {week + 1}"</span>
+          <small>{small_talk(game.tape.seed() * week_count + week)}</small>
+        </h3>
+        <Lines week={week}/>
+      }
+      <h3><span class="stamp">"All summer"</span><small>"Time for one last look back."</small></h3>
+      <Lines week={none}/>
+    </div>
+  </section>
+}
+
+view Lines(week: Week?) {
+  <ul>
+    for index, clue in game.puzzle.clues key index {
+      if clue.remark.week() == week { <Line index={index}/> }
+    }
+    if not game.puzzle.clues.any(clue => clue.remark.week() == week) {
+      <li class="static">"[The rest is static.]"</li>
+    }
+  </ul>
+}
+
+view Line(index: Size) {
+  clue = game.puzzle.clues.get(index) else return
+
+  <li class="remark">
+    <p>
+      for at, piece in line_for(clue.remark, index) key at {
+        match piece {
+          :words(words) => "{words}"
+          :title(song) => <Title song={song}/>
+        }
+      }
+    </p>
+  </li>
+}
+
+view Title(song: Song) {
+  <span class="title song-{song}">{game.title_of(song)}</span>
+}
