@@ -1,0 +1,90 @@
+// Finds what a stuck player should look at next.
+import ./board { Board, Cell, Mark, cells_of }
+import ./chart { Chart, Shape }
+import ./clues { Clue }
+import ./puzzle { Puzzle }
+import ./remarks { Remark }
+import ./solver { deduce, fits, owner_of }
+
+// A step's clues are enough to settle it, together with the records that are on the board.
+pub type Hint = mistake(record: Mark) | step(record: Mark, clues: List<Clue>)
+
+pub fn Hint.cell(self) -> Cell {
+  match self {
+    :mistake(record) | :step(record, _) => record.cell
+  }
+}
+
+pub fn Hint.cites(self, remark: Remark) -> Bool {
+  self is :step(_, clues) and clues.any(clue => clue.remark == remark)
+}
+
+// Returns none if the board is finished.
+pub fn find_hint(puzzle: Puzzle, board: Board) -> Hint? {
+  // It reports a mistake whenever there is one, and never blames a record that's right.
+  claim (result is some(:mistake(_))) == not board.agrees_with(puzzle.answer)
+  claim if result is some(:mistake(record)) {
+    board.records.has(record) and not record.is_right(puzzle.answer)
+  }
+
+  claim if result is some(:step(record, clues)) { follows(record, board, puzzle.shape(), clues) }
+
+  if board.records.first_where(record => not record.is_right(puzzle.answer)) is some(wrong) {
+    return Hint.mistake(wrong)
+  }
+
+  clues = few_clues(board, puzzle.shape(), puzzle.clues)
+  Hint.step(try next_record(board, puzzle.shape(), clues), clues)
+}
+
+spec fn follows(record: Mark, board: Board, shape: Shape, clues: [Clue]) -> Bool {
+  every chart: Chart {
+    if fits(chart, shape, clues) and board.agrees_with(chart) { record.is_right(chart) }
+  }
+}
+
+// The first empty cell that these clues settle.
+fn next_record(board: Board, shape: Shape, clues: [Clue]) -> Mark? {
+  claim if result is some(record) { follows(record, board, shape, clues) }
+
+  var options = board.options(shape)
+  deduce(edit options, shape, clues)
+  for cell in cells_of(shape) {
+    if board.song_at(cell) is none and owner_of(options, cell.week, cell.position) is some(song) {
+      return Mark { cell, song }
+    }
+  }
+
+  none
+}
+
+// Looks for one clue that settles a cell, then for two, and then for a set with none to spare.
+fn few_clues(board: Board, shape: Shape, all_clues: [Clue]) -> List<Clue> {
+  if next_record(board, shape, []) is not none { return [] }
+
+  options = board.options(shape)
+  clues = all_clues.filter(clue => clue.verdict(options) == :open)
+  for clue in clues {
+    if next_record(board, shape, [clue]) is not none { return [clue] }
+  }
+
+  for index, clue in clues {
+    for other in clues[..index] {
+      if next_record(board, shape, [other, copy clue]) is not none { return [other, clue] }
+    }
+  }
+
+  // Which clues are left depends on the order that they're tried in, so this tries a few.
+  by_week = clues.sorted_by(clue => clue.remark.week() else 0)
+  orders = [by_week.reversed(), by_week, clues.reversed(), clues]
+  orders.map(order => pared(board, shape, order)).min_by(found => found.size) else []
+}
+
+fn pared(board: Board, shape: Shape, take clues: List<Clue>) -> List<Clue> {
+  for index in reverse 0..clues.size {
+    spare = clues.remove(index)
+    if next_record(board, shape, clues) is none { clues.insert(index, spare) }
+  }
+
+  clues
+}
