@@ -12,22 +12,22 @@ import ./tapes { Show, Tape }
 
 // How often each show's host turns to each topic. The later the hour, the fewer plain numbers.
 table Topic   | breakfast: Int | drivetime: Int | midnight: Int {
-  position    | 6              | 2              | 1
+  position    | 5              | 1              | 1
   debut       | 4              | 2              | 1
-  arrival     | 1              | 2              | 2
-  departure   | 2              | 2              | 2
-  direction   | 1              | 1              | 2
-  distance    | 4              | 4              | 4
-  climber     | 4              | 5              | 6
-  other_honor | 3              | 4              | 6
-  streak      | 5              | 4              | 3
-  swap        | 4              | 5              | 5
-  takeover    | 1              | 2              | 3
-  order       | 1              | 1              | 1
-  neighbors   | 2              | 3              | 3
-  peak        | 1              | 2              | 3
-  total       | 1              | 1              | 2
-  rivalry     | 1              | 1              | 2
+  arrival     | 1              | 3              | 6
+  departure   | 2              | 3              | 6
+  direction   | 1              | 3              | 6
+  distance    | 5              | 6              | 8
+  climber     | 4              | 8              | 16
+  other_honor | 3              | 6              | 14
+  streak      | 4              | 2              | 1
+  swap        | 3              | 4              | 6
+  takeover    | 1              | 2              | 4
+  order       | 1              | 2              | 3
+  neighbors   | 2              | 3              | 4
+  peak        | 1              | 3              | 8
+  total       | 1              | 2              | 5
+  rivalry     | 1              | 1              | 3
 }
 
 fn Topic.weight(self, show: Show) -> Int {
@@ -52,8 +52,8 @@ fn topic_of(news: News) -> Topic {
     :replaces(_, _) => :takeover
     :beats(_, _) => :order
     :just_beats(_, _) => :neighbors
+    :lasts(_) | :reigns(_) | :peaks(1) => :total
     :peaks(_) => :peak
-    :lasts(_) | :reigns(_) => :total
     :never_above(_) => :rivalry
   }
 }
@@ -89,6 +89,9 @@ fn running_order(remarks: [Remark], show: Show, edit rng: Rng) -> List<Remark> {
     if piles[Int(topic)].pop() is some(remark) { order.push(remark) }
   }
 
+  // The tape shouldn't open with a week of silence.
+  opener = order.find_where(remark => remark.week() == 0) else panic("week 1 has a number one")
+  order.swap(headlines.size, opener)
   order
 }
 
@@ -97,7 +100,10 @@ fn say_enough(chart: Chart, remarks: [Remark]) -> List<Clue> {
   var clues = List<Clue>(), options = Options(chart.shape)
   for remark in remarks {
     clue = Clue(remark)
-    if clue.verdict(options) == :kept { continue }
+    if clue.verdict(options) == :kept or clues.any(said => is_echo(remark, said.remark)) {
+      continue
+    }
+
     clues.push(clue)
     deduce(edit options, chart.shape, clues)
     if leave_only(options, chart) { break }
@@ -106,9 +112,17 @@ fn say_enough(chart: Chart, remarks: [Remark]) -> List<Clue> {
   clues
 }
 
-// Drops each clue that the rest can do without, apart from the headlines.
+// Saying the same thing about the same two songs, week after week, is dull.
+fn is_echo(remark: Remark, earlier: Remark) -> Bool {
+  remark.rival() is some(rival)
+    and earlier.names(remark.song)
+    and earlier.names(rival)
+    and topic_of(remark.news) == topic_of(earlier.news)
+}
+
+// Drops each clue that the rest can do without, apart from the headlines and the opener.
 fn without_spares(chart: Chart, take clues: List<Clue>) -> List<Clue> {
-  for index in reverse headlines.size..clues.size {
+  for index in reverse headlines.size + 1..clues.size {
     spare = clues.remove(index)
     if not lead_to(chart, clues) { clues.insert(index, spare) }
   }
