@@ -18,7 +18,15 @@ main {
   gap: 1.5rem;
 }
 
+.desk { display: flex; flex-direction: column; gap: 0.6rem }
+
 @media (max-width: 56rem) {
   .studio { height: auto; max-height: none; gap: 0.4rem; padding: 0.7rem 0.5rem }
   main { display: block }
+  .desk { gap: 0.35rem; padding-bottom: 0.4rem }
+}
+
+/* On a tall enough phone, the chart stays in view while the transcript scrolls under it. */
+@media (max-width: 56rem) and (min-height: 40rem) {
+  .desk { position: sticky; top: 0; z-index: 1; margin: 0 -0.5rem; padding-inline: 0.5rem; background: var(--studio) }
 }

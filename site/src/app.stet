@@ -1,3 +1,5 @@
+import ./crate { Crate }
+import ./grid { Grid }
 import ./masthead { Masthead }
 import ./transcript { Transcript }
 
@@ -5,6 +7,10 @@ view Page() {
   <div class="studio dark">
     <Masthead/>
     <main>
+      <section class="desk" aria-label="Your chart">
+        <Crate/>
+        <Grid/>
+      </section>
       <Transcript/>
     </main>
   </div>

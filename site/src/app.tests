@@ -1,4 +1,5 @@
 import test_tabs { css, open_tab }
+import ./player { drawn, fill_in, first_answer, pick_up, square }
 
 with test_tabs
 
@@ -27,4 +28,44 @@ test "the transcript has each remark under its week" {
     "Chlorine Kiss was never above its great rival, Echo Motel.",
     "Chlorine Kiss got to number four, and no higher.",
   ]
+}
+
+test "a record is placed, moved, replaced and lifted" {
+  tab = open_tab("/")
+  fill_in(tab, "AB.. .A..")
+  expect drawn(tab) == "AB.. .A.. .... .... .... ...."
+  tab.click(square(1, 2))
+  expect drawn(tab) == ".A.. .A.. .... .... .... ...."
+  expect tab.attribute(square(1, 2), "aria-label") == "Week 1, number 2: Arcade Angel"
+  tab.click(square(1, 2))
+  expect drawn(tab) == ".... .A.. .... .... .... ...."
+}
+
+test "a title in the transcript picks up its record, and marks the remarks that name it" {
+  tab = open_tab("/")
+  tab.click(css(".title", text: "Arcade Angel"))
+  tab.click(square(3, 4))
+  expect drawn(tab) == ".... .... ...A .... .... ...."
+  pick_up(tab, 'E')
+  expect tab.texts(css(".named")) == [
+    "Hold on to your hats for Echo Motel, the week's biggest climber.",
+    "Deckchair Days and Echo Motel have swapped places.",
+    "Chlorine Kiss was never above its great rival, Echo Motel.",
+  ]
+}
+
+test "a line joins a song's records only in neighboring weeks" {
+  tab = open_tab("/")
+  fill_in(tab, "..B. B... .... .B..")
+  expect tab.count(css(".lines path")) == 1
+  expect tab.attribute(css(".lines .song-1"), "d") == "M50 250C100 250 100 50 150 50"
+}
+
+test "a song has a tail where a full week shows that it entered or dropped out" {
+  tab = open_tab("/")
+  fill_in(tab, "E... ABC. .F..")
+  expect tab.count(css(".lines path")) == 0
+  fill_in(tab, ".... ...D")
+  expect tab.attribute(css(".lines .tail.song-4"), "d") == "M50 50C100 50 92 50 92 400"
+  expect tab.attribute(css(".lines .tail.song-5"), "d") == "M208 400C208 150 200 150 250 150"
 }

@@ -12,7 +12,7 @@
 header {
   padding: 1.25rem 1.1rem 0.6rem;
   border-bottom: 1px solid #0002;
-  background: linear-gradient(#d8432f 0 4px, #f0842c 0 8px, var(--lamp) 0 12px, transparent 0);
+  background: linear-gradient(#d8432f 0 4px, #f0842c 0 8px, var(--lamp) 0 12px, transparent 0) no-repeat;
 }
 
 h2 { margin: 0; font: 800 1.15rem/1.3 var(--font-heading); color: inherit }
@@ -35,10 +35,13 @@ h3 small { font-size: 0.78rem; font-style: italic; font-weight: 400; color: var(
 ul { margin: 0; padding: 0; list-style: none }
 li { margin: 0; padding: 0.2rem 0.5rem; border-radius: 5px; font: 0.84rem/1.55 var(--font-typed) }
 li p { margin: 0 }
+.named { background: #261a1e14 }
 .static { color: var(--pale-ink) }
 
 .title {
   display: inline-block;
+  width: auto;
+  min-height: 0;
   padding: 0 0.4em;
   border-radius: 4px;
   background: var(--song);
@@ -46,3 +49,5 @@ li p { margin: 0 }
   font: 700 0.8rem/1.45 var(--font-sans);
   white-space: nowrap;
 }
+
+.title:hover, .title[aria-pressed="true"] { box-shadow: 0 0 0 1.5px var(--ink) }

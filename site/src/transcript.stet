@@ -37,7 +37,7 @@ view Lines(week: Week?) {
 view Line(index: Size) {
   clue = game.puzzle.clues.get(index) else return
 
-  <li class="remark">
+  <li class="remark" class.named={game.held is some(song) and clue.remark.names(song)}>
     <p>
       for at, piece in line_for(clue.remark, index) key at {
         match piece {
@@ -50,5 +50,13 @@ view Line(index: Size) {
 }
 
 view Title(song: Song) {
-  <span class="title song-{song}">{game.title_of(song)}</span>
+  // The crate has the same buttons, so the Tab key can skip these.
+  <button
+    class="plain title song-{song}"
+    tabindex="-1"
+    aria-pressed={game.held == song}
+    on.click={game.toggle_held(song)}
+  >
+    {game.title_of(song)}
+  </button>
 }

@@ -1,0 +1,104 @@
+.chart {
+  --rail: 2.75rem;
+  --heading: 2.1rem;
+  position: relative;
+  flex: 1;
+  overflow: hidden;
+  border-radius: 14px;
+  background: var(--console);
+  box-shadow: 0 0 0 1px #ffffff14, 0 1rem 2.5rem #0006;
+  user-select: none;
+}
+
+[role="grid"] { position: absolute; inset: 0; display: flex; flex-direction: column }
+[role="row"] { display: grid; grid-template-columns: var(--rail) repeat(6, minmax(0, 1fr)) }
+[role="row"] > :nth-child(even) { background: #ffffff07 }
+[role="columnheader"], [role="rowheader"] { display: grid; place-items: center }
+[role="rowheader"] { font: 800 1.5rem var(--font-heading); font-variant-numeric: lining-nums; color: var(--faded) }
+[role="gridcell"] { container-type: size }
+
+.weeks {
+  height: var(--heading);
+  font-size: 0.72rem;
+  font-weight: 800;
+  letter-spacing: 0.1em;
+  text-transform: uppercase;
+  color: var(--faded);
+}
+
+.positions { flex: 1; box-shadow: inset 0 1px #ffffff12 }
+.weeks + .positions [role="rowheader"] { color: var(--lamp) }
+
+/* The drawing is stretched over the cells, so its strokes mustn't scale with it. */
+.lines {
+  position: absolute;
+  top: var(--heading);
+  left: var(--rail);
+  width: calc(100% - var(--rail));
+  height: calc(100% - var(--heading));
+}
+
+.lines path {
+  fill: none;
+  stroke: var(--song);
+  stroke-width: var(--line, 9px);
+  stroke-linecap: round;
+  vector-effect: non-scaling-stroke;
+  animation: appear 0.4s;
+}
+
+.lines .held { stroke-width: calc(var(--line, 9px) * 1.45) }
+.lines .tail { stroke-width: 3px; stroke-dasharray: 0 7px }
+
+.square {
+  --disc: min(54cqh, 62cqw, 3.9rem);
+  position: relative;
+  display: grid;
+  place-items: center;
+  width: 100%;
+  height: 100%;
+  min-height: 0;
+  padding: 0;
+  border-radius: 10px;
+  outline-offset: -3px;
+  touch-action: manipulation;
+}
+
+.square:hover { background: #ffffff10 }
+
+.socket { width: var(--disc); height: var(--disc); border: 2px dashed #ffffff26; border-radius: 50% }
+
+.placed { display: grid }
+.record { width: var(--disc); height: var(--disc); border-radius: 50%; animation: land 0.25s }
+.held .record { box-shadow: 0 0 0.9rem var(--song) }
+
+.caption {
+  position: absolute;
+  top: calc(50% + var(--disc) / 2 + 1px);
+  left: 50%;
+  translate: -50%;
+  padding: 0 0.25em;
+  border-radius: 4px;
+  background: #2b1d36c0;
+  color: var(--song);
+  font-size: 0.69rem;
+  font-weight: 600;
+  line-height: 1.15;
+  white-space: nowrap;
+}
+
+@container (max-width: 5.6rem) or (max-height: 3.4rem) {
+  .square { --disc: min(78cqh, 62cqw) }
+  .caption { display: none }
+}
+
+@keyframes appear { from { opacity: 0 } }
+@keyframes land { from { scale: 1.35; rotate: -70deg; opacity: 0 } }
+
+@media (max-width: 56rem) {
+  .chart { --rail: 1.5rem; --heading: 1.5rem; --line: 5px; flex: none }
+  [role="grid"] { position: relative }
+  [role="rowheader"] { font-size: 1rem }
+  .weeks { font-size: 0.62rem; letter-spacing: 0.02em }
+  .positions { flex: none; height: 2.6rem }
+}

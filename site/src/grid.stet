@@ -1,0 +1,68 @@
+// The grid of positions by week, with the songs' lines behind it.
+import ./artwork { Record }
+import ./board { Cell }
+import ./chart { week_count }
+import ./game
+import ./lines { cell_size, moves_on }
+
+pub view Grid() {
+  <div class="chart">
+    <Lines/>
+    <div role="grid" aria-label="Chart positions by week">
+      <div role="row" class="weeks">
+        <span role="columnheader"><span class="sr-only">"Position"</span></span>
+        for week in 0..week_count {
+          <span role="columnheader">"Week {week + 1}"</span>
+        }
+      </div>
+      for position in 1..=game.shape.positions {
+        <div role="row" class="positions">
+          <span role="rowheader">"{position}"</span>
+          for week in 0..week_count {
+            <div role="gridcell"><Square cell={Cell { week, position }}/></div>
+          }
+        </div>
+      }
+    </div>
+  </div>
+}
+
+view Lines() {
+  <svg
+    class="lines"
+    viewBox="0 0 {week_count * cell_size} {game.shape.positions * cell_size}"
+    preserveAspectRatio="none"
+    aria-hidden="true"
+  >
+    for move in moves_on(game.board, game.shape) key (move.song, move.week) {
+      <path
+        class="song-{move.song}"
+        class.tail={move.is_tail()}
+        class.held={game.held == move.song}
+        d={move.path(game.shape)}
+      />
+    }
+  </svg>
+}
+
+view Square(cell: Cell) {
+  live song = game.board.song_at(cell)
+
+  <button
+    id="cell-{cell.week + 1}-{cell.position}"
+    class="plain square"
+    aria-label="Week {cell.week + 1}, number {cell.position}: {contents(cell)}"
+    on.click={game.press(cell)}
+  >
+    if @song is some(song) {
+      <span key={song} class="placed song-{song}" class.held={game.held == song}>
+        <Record song={song} class="record"/>
+        <span class="caption">{game.title_of(song)}</span>
+      </span>
+    } else {
+      <span class="socket"></span>
+    }
+  </button>
+}
+
+fn contents(cell: Cell) -> Text { game.title_of(game.board.song_at(cell) else return "empty") }

@@ -1,0 +1,39 @@
+// What a player does and sees, for the page tests to share. Weeks count from 1 here, as on the
+// page.
+import test_tabs { BrowserTab, css }
+
+// The answer to the first Breakfast tape. Each word is a week, from number one down.
+pub const first_answer = "DBFE BEDF BEDA BDEC BEDC BDEC"
+
+pub fn square(week: Int, position: Int) -> Text { css("#cell-{week}-{position}") }
+
+pub fn pick_up(tab: BrowserTab, letter: u8) {
+  sleeve = css(".crate .song-{letter - 'A'}")
+  if tab.attribute(sleeve, "aria-pressed") != "true" { tab.click(sleeve) }
+}
+
+// Clicks each letter's record into its square, and skips a square that has a dot.
+pub fn fill_in(tab: BrowserTab, weeks: Str) {
+  for week, word in weeks.words().list() {
+    for row, letter in word.bytes {
+      if letter == '.' { continue }
+      pick_up(tab, letter)
+      tab.click(square(week + 1, row + 1))
+    }
+  }
+}
+
+// The records that are drawn, spelled the same way.
+pub fn drawn(tab: BrowserTab) -> Text {
+  positions = tab.count(css("[role=rowheader]"))
+  var text = ""
+  for week in 1..=6 {
+    for position in 1..=positions {
+      text.add(tab.texts(css("#cell-{week}-{position} .record text")).first() else ".")
+    }
+
+    text.push(' ')
+  }
+
+  text.trim()
+}
