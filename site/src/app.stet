@@ -1,3 +1,4 @@
+import ./coach { Coach }
 import ./crate { Crate }
 import ./grid { Grid }
 import ./masthead { Masthead }
@@ -10,6 +11,7 @@ view Page() {
       <section class="desk" aria-label="Your chart">
         <Crate/>
         <Grid/>
+        <Coach/>
       </section>
       <Transcript/>
     </main>

@@ -1,5 +1,5 @@
 import test_tabs { css, open_tab }
-import ./player { drawn, fill_in, first_answer, pick_up, square }
+import ./player { coach, drawn, fill_in, first_answer, pick_up, square }
 
 with test_tabs
 
@@ -68,4 +68,34 @@ test "a song has a tail where a full week shows that it entered or dropped out" 
   fill_in(tab, ".... ...D")
   expect tab.attribute(css(".lines .tail.song-4"), "d") == "M50 50C100 50 92 50 92 400"
   expect tab.attribute(css(".lines .tail.song-5"), "d") == "M208 400C208 150 200 150 250 150"
+}
+
+test "a remark is ticked when it fits, and crossed for as long as it can't" {
+  tab = open_tab("/")
+  fill_in(tab, ".... ...F")
+  expect tab.texts(css(".kept")) == ["That was Foam Party Blues, this week's number four."]
+  fill_in(tab, ".... .... ...F")
+  expect tab.texts(css(".broken"))
+    == ["Hankies out. Foam Party Blues has just dropped off the chart."]
+  expect tab.texts(css(".tally")) == ["1/14 fit"]
+  expect coach(tab) == "Your chart goes against 1 remark."
+  tab.click(square(3, 4))
+  expect tab.count(css(".broken")) == 0
+}
+
+test "a song that comes back is pointed out" {
+  tab = open_tab("/")
+  fill_in(tab, "DBAE BEDF ...A")
+  expect tab.texts(css(".wrong .caption")) == ["Arcade Angel"]
+  expect coach(tab) == "Arcade Angel is back in week 3, but a song that drops out never returns."
+}
+
+test "a full chart wins only when it's right" {
+  tab = open_tab("/")
+  fill_in(tab, "DBFE BEDF BEDA BDEC BEDC BEDC")
+  expect tab.texts(css(".broken")) == ["Deckchair Days climbs one place this week."]
+  expect not tab.is_visible("The chart is restored!")
+  fill_in(tab, ".... .... .... .... .... .DE.")
+  expect tab.is_visible("The chart is restored!")
+  expect tab.texts(css(".tally")) == ["14/14 fit"]
 }

@@ -1,6 +1,7 @@
 // The player's own copy of the chart, with its records and its pencil notes.
 import json { Json }
 import ./chart { Chart, Place, Position, Shape, Song, Week, max_positions, off_chart, week_count }
+import ./clues { Clue, Verdict }
 import ./options { Options, Spot }
 
 pub data Cell { week: Week, position: Position }
@@ -119,6 +120,21 @@ pub fn Board.options(self, shape: Shape) -> Options {
   }
 
   options
+}
+
+// How each remark stands. Any verdict but open holds however the board is finished.
+pub fn Board.verdicts(self, shape: Shape, clues: [Clue]) -> List<Verdict> {
+  claim result.size == clues.size
+  claim every chart: Chart {
+    every index, clue in clues {
+      if chart.shape == shape and @agrees_with(chart) and result[index] != :open {
+        clue.remark.is_true_of(chart) == (result[index] == :kept)
+      }
+    }
+  }
+
+  options = @options(shape)
+  clues.map(clue => clue.verdict(options))
 }
 
 // Whether the board is this chart, in full.

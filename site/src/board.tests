@@ -1,4 +1,6 @@
-import ./samples { a, b, c, board_from, mark, small_chart }
+import ./maker { make_puzzle }
+import ./samples { a, b, c, board_from, mark, small_chart, spelled }
+import ./tapes { Show, Tape }
 
 const top_two = Shape { positions: 2, songs: 4 }
 const first_cell = Cell { week: 0, position: 1 }
@@ -41,4 +43,26 @@ test "a saved board that has a song twice in a week is refused" {
   saved = json.encode(board_from("AB"))
   expect json.try_decode<Board>(saved) == board_from("AB")
   expect json.try_decode<Board>(saved.replace(`"song":1`, `"song":0`)) is none
+}
+
+test "the answer ticks every remark, and any slip from it shows a fault" {
+  puzzle =
+    make_puzzle(Tape { show: each(Show.breakfast, :drivetime, :midnight), number: each(1, 2, 3) })
+  shape = puzzle.shape()
+  answer = board_from(spelled(puzzle.answer))
+  expect answer.verdicts(shape, puzzle.clues).all(verdict => verdict == :kept)
+  expect not answer.records.any(record => answer.is_comeback(shape, record))
+  for right in answer.records {
+    for song in 0..shape.songs {
+      if song == right.song { continue }
+      var board = copy answer
+      board.place(Mark { cell: right.cell, song })
+      if answer.position_of(song, right.cell.week) is some(vacated) {
+        board.place(mark(right.song, right.cell.week, vacated))
+      }
+
+      expect board.verdicts(shape, puzzle.clues).has(:broken)
+        or board.records.any(record => board.is_comeback(shape, record))
+    }
+  }
 }

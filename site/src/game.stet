@@ -15,6 +15,10 @@ pub live puzzle = make_puzzle(@tape)
 pub live shape = @puzzle.shape()
 pub live singles = singles_on(@tape)
 
+pub live verdicts = @board.verdicts(@shape, @puzzle.clues)
+pub live comebacks = @board.records.filter(record => @board.is_comeback(@shape, record))
+pub live is_solved = @board.shows(@puzzle.answer)
+
 pub fn title_of(song: Song) -> Text { @singles[song].title }
 
 pub fn toggle_held(song: Song) {

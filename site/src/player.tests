@@ -37,3 +37,5 @@ pub fn drawn(tab: BrowserTab) -> Text {
 
   text.trim()
 }
+
+pub fn coach(tab: BrowserTab) -> Text { tab.texts(css(".coach p")).join("") }

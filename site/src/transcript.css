@@ -10,6 +10,9 @@
 }
 
 header {
+  display: grid;
+  grid-template-columns: 1fr auto;
+  column-gap: 0.5rem;
   padding: 1.25rem 1.1rem 0.6rem;
   border-bottom: 1px solid #0002;
   background: linear-gradient(#d8432f 0 4px, #f0842c 0 8px, var(--lamp) 0 12px, transparent 0) no-repeat;
@@ -17,6 +20,8 @@ header {
 
 h2 { margin: 0; font: 800 1.15rem/1.3 var(--font-heading); color: inherit }
 header p { margin: 0; font-size: 0.8rem; color: var(--pale-ink) }
+.tally { grid-area: 1 / 2 / 3; align-self: center }
+.tally b { font-size: 1.15rem; font-variant-numeric: tabular-nums; color: var(--ink) }
 
 .pages { position: relative; overflow-y: auto; padding: 0 0.6rem 1rem; outline-offset: -2px; scrollbar-width: thin }
 
@@ -35,8 +40,29 @@ h3 small { font-size: 0.78rem; font-style: italic; font-weight: 400; color: var(
 ul { margin: 0; padding: 0; list-style: none }
 li { margin: 0; padding: 0.2rem 0.5rem; border-radius: 5px; font: 0.84rem/1.55 var(--font-typed) }
 li p { margin: 0 }
-.named { background: #261a1e14 }
 .static { color: var(--pale-ink) }
+
+.remark { display: flex; gap: 0.5rem; scroll-margin: 2rem }
+.named { background: #261a1e14 }
+.kept { color: var(--pale-ink) }
+.kept .title { background: color-mix(in oklab, var(--song) 40%, var(--cream)); color: #55464a }
+.broken { background: #ffd3c8 }
+
+.verdict {
+  display: grid;
+  flex: none;
+  place-items: center;
+  width: 1rem;
+  height: 1rem;
+  margin-top: 0.15rem;
+  border-radius: 50%;
+  color: white;
+}
+
+.verdict :global(svg) { width: 0.7rem; height: 0.7rem; stroke-width: 4 }
+.open .verdict { box-shadow: inset 0 0 0 1.5px #261a1e50 }
+.kept .verdict { background: #1f8a55 }
+.broken .verdict { background: #cc2b1d }
 
 .title {
   display: inline-block;

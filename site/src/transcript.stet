@@ -1,5 +1,7 @@
 // The typed-up tape: everything that the host said, a week at a time.
+import icons { Icon }
 import ./chart { Song, Week, week_count }
+import ./clues { Verdict }
 import ./game
 import ./wording { line_for, small_talk }
 
@@ -8,6 +10,10 @@ pub view Transcript() {
     <header>
       <h2>"{game.tape.show.host}'s Top {game.shape.positions}"</h2>
       <p>"{game.tape.show.title} show, tape {game.tape.number}. Every word is true."</p>
+      <p class="tally">
+        <b>"{game.verdicts.count(verdict => verdict == :kept)}/{game.verdicts.size}"</b>
+        " fit"
+      </p>
     </header>
     <div class="pages" tabindex="0">
       for week in 0..week_count {
@@ -37,7 +43,17 @@ view Lines(week: Week?) {
 view Line(index: Size) {
   clue = game.puzzle.clues.get(index) else return
 
-  <li class="remark" class.named={game.held is some(song) and clue.remark.names(song)}>
+  verdict = game.verdicts[index]
+
+  <li
+    id="remark-{index}"
+    class="remark {verdict.name}"
+    class.named={game.held is some(song) and clue.remark.names(song)}
+  >
+    <span class="verdict" role="img" aria-label={meaning_of(verdict)}>
+      if verdict == :kept { <Icon name={icons.check}/> }
+      if verdict == :broken { <Icon name={icons.x}/> }
+    </span>
     <p>
       for at, piece in line_for(clue.remark, index) key at {
         match piece {
@@ -47,6 +63,12 @@ view Line(index: Size) {
       }
     </p>
   </li>
+}
+
+table meaning_of(verdict: Verdict) -> Str {
+  :open   => "Not settled yet"
+  :kept   => "Fits your chart"
+  :broken => "Doesn't fit your chart"
 }
 
 view Title(song: Song) {
