@@ -17,6 +17,16 @@
   --alarm: #ff5d5d;
 }
 
+/* The look's surfaces are gray, and the studio's are plum. */
+:root {
+  --background: var(--studio);
+  --card: var(--console);
+  --popover: var(--console);
+  --muted: #332440;
+  --secondary: #392847;
+  --accent: #443153;
+}
+
 body {
   background: radial-gradient(90rem 40rem at 20% -10rem, #47224a, transparent) no-repeat var(--studio);
   color: var(--cream);

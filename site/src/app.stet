@@ -1,7 +1,10 @@
+import widgets/dialog
+import widgets/tooltips
 import ./coach { Coach }
 import ./crate { Crate }
 import ./grid { Grid }
 import ./masthead { Masthead }
+import ./toolbar { Toolbar }
 import ./transcript { Transcript }
 
 view Page() {
@@ -11,9 +14,12 @@ view Page() {
       <section class="desk" aria-label="Your chart">
         <Crate/>
         <Grid/>
+        <Toolbar/>
         <Coach/>
       </section>
       <Transcript/>
     </main>
+    <dialog.ConfirmDialog/>
+    <tooltips.Tooltips/>
   </div>
 }

@@ -11,6 +11,7 @@ pub view Coach() {
 }
 
 fn trouble() -> Text? {
+  if game.notice is not none { return game.notice }
   if game.comebacks.min_by(record => record.cell.week) is some(record) {
     return "{game.title_of(record.song)} is back in week {record.cell.week + 1}, but a song that drops out never returns."
   }
@@ -25,7 +26,11 @@ fn trouble() -> Text? {
 
 fn advice() -> Text {
   if game.is_solved { return "The chart is restored!" }
-  song =
-    game.held else return "Read what the host said. Then pick up a record, and put it on the chart."
-  "Choose a square for {game.title_of(song)}. Choose it again to lift the record off."
+  match (game.tool, game.held) {
+    (:eraser, _) => "Choose a square to clear."
+    (_, none) => "Read what the host said. Then pick up a record, and put it on the chart."
+    (:pen, some(song)) =>
+      "Choose a square for {game.title_of(song)}. Choose it again to lift the record off."
+    (:pencil, some(song)) => "Pencil in each square where {game.title_of(song)} might be."
+  }
 }

@@ -27,9 +27,7 @@ button[aria-pressed="true"] { background: #ffffff1c; box-shadow: inset 0 0 0 2px
 b { margin-top: 0.35rem; font-size: clamp(0.68rem, 14cqw, 0.8rem) }
 small { font-size: 0.7rem; color: var(--faded) }
 
-@container (max-width: 5.5rem) {
-  small { display: none }
-}
+.crowded small { display: none }
 
 @media (max-width: 56rem) {
   b, small { display: none }

@@ -3,7 +3,7 @@ import ./artwork { Record, Sleeve }
 import ./game
 
 pub view Crate() {
-  <div class="crate" role="group" aria-label="Records">
+  <div class="crate" class.crowded={game.shape.songs > 6} role="group" aria-label="Records">
     for song in 0..game.shape.songs {
       single = game.singles[song]
       <button

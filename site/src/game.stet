@@ -1,15 +1,24 @@
 // The game that's being played.
+import extra/undo
+import widgets/dialog
 import ./board { Board, Cell, Mark }
 import ./chart { Song }
 import ./maker { make_puzzle }
 import ./singles { singles_on }
 import ./tapes { Tape }
 
+pub type Tool = pen | pencil | eraser
+
 pub var tape = Tape {}
 pub var board = Board()
 
 // The record that the player has picked up.
 pub var held: Song? = none
+pub var tool = Tool.pen
+pub var history = undo.History<Board>.new()
+
+// Why the player's last try did nothing.
+pub var notice: Text? = none
 
 pub live puzzle = make_puzzle(@tape)
 pub live shape = @puzzle.shape()
@@ -22,14 +31,70 @@ pub live is_solved = @board.shows(@puzzle.answer)
 pub fn title_of(song: Song) -> Text { @singles[song].title }
 
 pub fn toggle_held(song: Song) {
-  @held = if @held == song { none } else { song }
+  if @held == song and @tool != :eraser { @held = none } else { pick_up(song) }
 }
 
-pub fn press(cell: Cell) {
-  song = @held else {
-    @held = @board.song_at(cell)
+pub fn pick_up(song: Song) {
+  @held = song
+  @notice = none
+  if @tool == :eraser { @tool = :pen }
+}
+
+pub fn choose(tool: Tool) {
+  @tool = tool
+  @notice = none
+}
+
+// Uses a tool on a cell. An empty hand picks up the cell's record instead.
+pub fn use(tool: Tool, cell: Cell) {
+  if @is_solved or (@held is none and tool != :eraser) {
+    if @board.song_at(cell) is some(song) { return toggle_held(song) }
+    @notice = "Pick up a record first, from the row above the chart."
     return
   }
 
-  if @board.song_at(cell) == song { @board.erase(cell) } else { @board.place(Mark { cell, song }) }
+  match (tool, @held) {
+    (:pen, some(song)) => toggle_record(Mark { cell, song })
+    (:pencil, some(song)) => toggle_note(Mark { cell, song })
+    else => change(it => it.erase(cell))
+  }
+}
+
+fn toggle_record(record: Mark) {
+  change(it => if it.records.has(record) { it.erase(record.cell) } else { it.place(record) })
+}
+
+fn toggle_note(note: Mark) {
+  if @board.has_room_for(note) { return change(it => it.toggle_note(note)) }
+  @notice = if @board.song_at(note.cell) is none {
+    "{title_of(note.song)} already has a position in week {note.cell.week + 1}."
+  } else {
+    "Pencil notes go in empty squares."
+  }
+}
+
+pub action start_over() {
+  skip if running
+
+  asked_about = @tape
+  detail = "This takes every record and pencil note off the chart."
+  is_sure =
+    await dialog.confirm("Start this tape again?", detail: detail, accept: "Clear the chart")
+
+  // The browser's Back button can change the tape while the question is showing.
+  if is_sure and @tape == asked_about { change(it => it = Board()) }
+}
+
+pub fn undo_move() { replace_board(it => @history.undo(edit it)) }
+
+pub fn redo_move() { replace_board(it => @history.redo(edit it)) }
+
+// Makes a move that can be undone.
+fn change(make_move: fn(edit Board)) { replace_board(it => @history.change(edit it, make_move)) }
+
+fn replace_board(alter: fn(edit Board)) {
+  var altered = @board
+  alter(edit altered)
+  @board = altered
+  @notice = none
 }

@@ -51,7 +51,7 @@
 .lines .tail { stroke-width: 3px; stroke-dasharray: 0 7px }
 
 .square {
-  --disc: min(54cqh, 62cqw, 3.9rem);
+  --disc: min(max(54cqh, 2.1rem), 82cqh, 62cqw, 3.9rem);
   position: relative;
   display: grid;
   place-items: center;
@@ -69,6 +69,31 @@
 
 .socket { width: var(--disc); height: var(--disc); border: 2px dashed #ffffff26; border-radius: 50% }
 
+.notes {
+  --note: min(29cqw, 42cqh, 1.7rem);
+  display: flex;
+  flex-wrap: wrap;
+  justify-content: center;
+  gap: 2cqmin;
+  max-width: calc(var(--note) * 3.6);
+}
+
+.notes.crowded { --note: min(22cqw, 30cqh, 1.5rem); max-width: calc(var(--note) * 4.6) }
+
+.note {
+  display: grid;
+  place-items: center;
+  width: var(--note);
+  height: var(--note);
+  border: 1px dashed var(--song);
+  border-radius: 50%;
+  background: var(--console);
+  color: var(--song);
+  font: italic 700 calc(var(--note) * 0.62) / 1 var(--font-sans);
+}
+
+.note.held { background: var(--song); color: var(--ink) }
+
 .placed { display: grid }
 .record { width: var(--disc); height: var(--disc); border-radius: 50%; animation: land 0.25s }
 .held .record { box-shadow: 0 0 0.9rem var(--song) }
@@ -82,15 +107,11 @@
   border-radius: 4px;
   background: #2b1d36c0;
   color: var(--song);
-  font-size: 0.69rem;
+  /* This shrinks to nothing in a square that has no room for it. */
+  font-size: clamp(0px, min(100cqw - 5.6rem, 100cqh - 3.5rem) * 999, 0.69rem);
   font-weight: 600;
   line-height: 1.15;
   white-space: nowrap;
-}
-
-@container (max-width: 5.6rem) or (max-height: 3.4rem) {
-  .square { --disc: min(78cqh, 62cqw) }
-  .caption { display: none }
 }
 
 @keyframes appear { from { opacity: 0 } }

@@ -4,6 +4,7 @@ import ./board { Cell }
 import ./chart { week_count }
 import ./game
 import ./lines { cell_size, moves_on }
+import ./singles { letter_of }
 
 pub view Grid() {
   <div class="chart">
@@ -47,23 +48,39 @@ view Lines() {
 
 view Square(cell: Cell) {
   live song = game.board.song_at(cell)
+  live notes = game.board.notes_at(cell)
 
   <button
     id="cell-{cell.week + 1}-{cell.position}"
     class="plain square"
     class.wrong={game.comebacks.any(record => record.cell == cell)}
     aria-label="Week {cell.week + 1}, number {cell.position}: {contents(cell)}"
-    on.click={game.press(cell)}
+    on.click={game.use(game.tool, cell)}
+    on.contextmenu.prevent={game.use(:pencil, cell)}
   >
     if @song is some(song) {
       <span key={song} class="placed song-{song}" class.held={game.held == song}>
         <Record song={song} class="record"/>
         <span class="caption">{game.title_of(song)}</span>
       </span>
-    } else {
+    } else if @notes.is_empty() {
       <span class="socket"></span>
+    } else {
+      <span class="notes" class.crowded={@notes.size > 6}>
+        for song in @notes {
+          <span class="note song-{song}" class.held={game.held == song}>{letter_of(song)}</span>
+        }
+      </span>
     }
   </button>
 }
 
-fn contents(cell: Cell) -> Text { game.title_of(game.board.song_at(cell) else return "empty") }
+fn contents(cell: Cell) -> Text {
+  if game.board.song_at(cell) is some(song) { return game.title_of(song) }
+  notes = game.board.notes_at(cell)
+  if notes.is_empty() {
+    "empty"
+  } else {
+    "maybe {notes.map(song => game.title_of(song)).join(" or ")}"
+  }
+}
