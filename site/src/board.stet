@@ -37,6 +37,15 @@ pub Board is Json
 
 pub fn Board.new() -> Board { Board {} }
 
+pub fn Board.showing(chart: Chart) -> Board {
+  var board = Board()
+  for cell in cells_of(chart.shape) {
+    board.place(Mark { cell, song: chart.song_at(cell.week, cell.position) })
+  }
+
+  board
+}
+
 pub fn Board.is_empty(self) -> Bool { @records.is_empty() and @notes.is_empty() }
 
 pub fn Board.song_at(self, cell: Cell) -> Song? {

@@ -4,13 +4,10 @@ import widgets/dialog
 import ./board { Board, Cell, Mark }
 import ./chart { Song }
 import ./maker { make_puzzle }
+import ./shelf
 import ./singles { singles_on }
-import ./tapes { Tape }
 
 pub type Tool = pen | pencil | eraser
-
-pub var tape = Tape {}
-pub var board = Board()
 
 // The record that the player has picked up.
 pub var held: Song? = none
@@ -20,13 +17,30 @@ pub var history = undo.History<Board>.new()
 // Why the player's last try did nothing.
 pub var notice: Text? = none
 
+pub live tape = shelf.tape
 pub live puzzle = make_puzzle(@tape)
 pub live shape = @puzzle.shape()
 pub live singles = singles_on(@tape)
 
+pub live board = shelf.board_for(@puzzle.answer)
 pub live verdicts = @board.verdicts(@shape, @puzzle.clues)
 pub live comebacks = @board.records.filter(record => @board.is_comeback(@shape, record))
 pub live is_solved = @board.shows(@puzzle.answer)
+
+task change_tape {
+  restart on @tape
+
+  @held = none
+  @tool = :pen
+}
+
+// Undo mustn't bring back another tape's chart, or take back what was done in another tab.
+task forget_moves {
+  restart on @tape, shelf.saves_by_other_tabs
+
+  @history.clear()
+  @notice = none
+}
 
 pub fn title_of(song: Song) -> Text { @singles[song].title }
 
@@ -93,8 +107,8 @@ pub fn redo_move() { replace_board(it => @history.redo(edit it)) }
 fn change(make_move: fn(edit Board)) { replace_board(it => @history.change(edit it, make_move)) }
 
 fn replace_board(alter: fn(edit Board)) {
-  var altered = @board
+  var altered = copy @board
   alter(edit altered)
-  @board = altered
+  shelf.save(altered, @puzzle.answer)
   @notice = none
 }

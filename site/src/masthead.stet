@@ -1,4 +1,7 @@
-// The page's title.
+// The page's title, and the controls that choose a tape.
+import icons { Icon }
+import ./shelf { address_of }
+import ./tapes { Show }
 
 pub view Masthead() {
   <header>
@@ -14,5 +17,44 @@ pub view Masthead() {
         <p>"The charts are lost. Only the host's chatter survives."</p>
       </hgroup>
     </div>
+    <Tuner/>
   </header>
+}
+
+view Tuner() {
+  <nav aria-label="Tapes">
+    <div class="dial">
+      for show in Show.all {
+        restored = shelf.restored_in(show)
+        <a
+          id={show.name}
+          href={address_of(shelf.latest_in(show))}
+          aria-current={if show == shelf.tape.show { "page" }}
+        >
+          <b>{show.title}</b>
+          <small>
+            {show.level}
+            if restored > 0 { " · {restored} done" }
+          </small>
+        </a>
+      }
+      <span
+        class="needle"
+        style.left="{(2 * Int(shelf.tape.show) + 1) * 50 / Show.all.size}%"
+      ></span>
+    </div>
+    <div class="counter">
+      <a
+        class="button ghost icon"
+        aria-label="Previous tape"
+        href={address_of(shelf.tape.along(-1))}
+      >
+        <Icon name={icons.chevron_left}/>
+      </a>
+      <span><small>"Tape "</small><b>{shelf.tape.number.zero_pad(3)}</b></span>
+      <a class="button ghost icon" aria-label="Next tape" href={address_of(shelf.tape.along(1))}>
+        <Icon name={icons.chevron_right}/>
+      </a>
+    </div>
+  </nav>
 }

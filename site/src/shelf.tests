@@ -1,0 +1,86 @@
+import test_tabs { css, open_blank_tab, open_tab, wait }
+import ./player { coach, drawn, fill_in, first_answer }
+
+with test_tabs
+
+test "records and notes outlast a reload" {
+  tab = open_tab("/")
+  fill_in(tab, "AB..")
+  tab.click("Pencil")
+  fill_in(tab, "..C.")
+  tab.reload()
+  expect drawn(tab).starts_with("AB..") and tab.texts(css("#cell-1-3 .note")) == ["C"]
+}
+
+test "each tape has its own chart, and Undo doesn't cross between them" {
+  tab = open_tab("/")
+  fill_in(tab, "AB..")
+  tab.click("Next tape")
+  expect drawn(tab).starts_with("....") and tab.is_disabled("Undo")
+  fill_in(tab, "C...")
+  tab.back()
+  expect drawn(tab).starts_with("AB..") and tab.is_disabled("Undo")
+}
+
+test "a record from a larger show isn't carried into a smaller one" {
+  tab = open_tab("/?show=midnight&tape=7")
+  expect tab.count(css(".crate button")) == 10 and tab.count(css(".square")) == 36
+  fill_in(tab, ".....J")
+  tab.click(css("#breakfast"))
+  expect tab.count(css(".crate button")) == 6 and tab.count(css(".square")) == 24
+  expect coach(tab).starts_with("Read what the host said.")
+  tab.click(css("#midnight"))
+  expect tab.address() == "/?show=midnight&tape=7" and drawn(tab).starts_with(".....J")
+}
+
+test "an address that names no real tape resumes the last one" {
+  tab = open_tab("/?show=drivetime&tape=42")
+  fill_in(tab, "A")
+  tab.visit(each("/", "/?show=drivetime&tape=1000", "/?show=teatime"))
+  expect tab.is_visible("Drivetime show, tape 42. Every word is true.")
+}
+
+test "two tabs share a chart, and neither undoes the other's work" {
+  (one, other) = (open_tab("/"), open_tab("/"))
+  fill_in(one, "A...")
+  fill_in(other, ".B..")
+  wait(1s)
+  expect drawn(one).starts_with("AB..") and one.is_disabled("Undo")
+  other.click("Next tape")
+  fill_in(other, "C...")
+  wait(1s)
+  expect drawn(one).starts_with("AB..")
+}
+
+test "a restored tape is counted once, and can be played again" {
+  tab = open_tab("/")
+  fill_in(tab, first_answer)
+  tab.click("Undo")
+  tab.click("Redo")
+  expect tab.texts(css(".dial small")) == ["easy · 1 done", "medium", "hard"]
+  tab.reload()
+  expect drawn(tab) == first_answer
+  tab.click("Start over")
+  tab.click("Clear the chart")
+  tab.reload()
+  expect tab.count(css(".placed")) == 0 and tab.is_visible("easy · 1 done")
+}
+
+test "a damaged save gives an empty chart that can be played" {
+  tab = open_tab("/")
+  tab.store(
+    :local,
+    "shelf",
+    `{"drafts":[{"tape":{},"board":{"records":[{"cell":{"week":9,"position":1},"song":0}]}}]}`,
+  )
+  tab.reload()
+  fill_in(tab, ".B..")
+  expect drawn(tab) == ".B.. .... .... .... .... ...."
+}
+
+test "the game goes on when storage is full" {
+  tab = open_tab("/")
+  tab.set_storage_full(true)
+  fill_in(tab, "AB..")
+  expect drawn(tab).starts_with("AB..")
+}
