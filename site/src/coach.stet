@@ -1,13 +1,41 @@
 // The line under the chart, which says what to do or what has gone wrong.
 import ./game
+import ./hints { Hint }
 
 pub view Coach() {
+  live hint = if game.notice is none { game.hint } else { none }
+
   <div class="coach">
-    <p role="status" class.trouble={trouble() is not none}>{trouble() else advice()}</p>
-    if game.verdicts.find(:broken) is some(index) {
-      <button class="small" on.click={Window.scroll_into_view("remark-{index}")}>"Show me"</button>
+    <p role="status">
+      if @hint is some(hint) {
+        <span class="hint">{explain(hint)}</span>
+      } else if trouble() is some(words) {
+        <span class="trouble">{words}</span>
+      } else {
+        "{advice()}"
+      }
+    </p>
+    if @hint is some(hint) {
+      <button class="small" on.click={game.follow_hint()}>
+        if hint is :mistake(_) { "Take it off" } else { "Reveal it" }
+      </button>
+    } else if game.verdicts.find(:broken) is some(index) {
+      <button class="small" on.click={Window.scroll_into_view("remark-{index}")}>
+        "Show the remark"
+      </button>
     }
   </div>
+}
+
+fn explain(hint: Hint) -> Text {
+  square = "number {hint.cell().position} in week {hint.cell().week + 1}"
+  match hint {
+    :mistake(record) => "{game.title_of(record.song)} wasn't {square}."
+    :step(_, []) => "The chart's own rules leave just one song for {square}."
+    :step(_, [_]) => "Your chart and the highlighted remark are enough to settle {square}."
+    :step(_, clues) =>
+      "Your chart and the {clues.size} highlighted remarks are enough to settle {square}."
+  }
 }
 
 fn trouble() -> Text? {

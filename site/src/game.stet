@@ -2,7 +2,8 @@
 import extra/undo
 import widgets/dialog
 import ./board { Board, Cell, Mark }
-import ./chart { Song }
+import ./chart { Song, week_count }
+import ./hints { Hint, find_hint }
 import ./maker { make_puzzle }
 import ./shelf
 import ./singles { singles_on }
@@ -12,6 +13,7 @@ pub type Tool = pen | pencil | eraser
 // The record that the player has picked up.
 pub var held: Song? = none
 pub var tool = Tool.pen
+pub var hint: Hint? = none
 pub var history = undo.History<Board>.new()
 
 // Why the player's last try did nothing.
@@ -39,6 +41,7 @@ task forget_moves {
   restart on @tape, shelf.saves_by_other_tabs
 
   @history.clear()
+  @hint = none
   @notice = none
 }
 
@@ -87,6 +90,23 @@ fn toggle_note(note: Mark) {
   }
 }
 
+pub fn ask_for_hint() {
+  @hint = find_hint(@puzzle, @board)
+  @notice = none
+  found = @hint else return
+  cited = @puzzle.clues.filter(clue => found.cites(clue.remark))
+  first = cited.min_by(clue => clue.remark.week() else week_count) else return
+  if @puzzle.clues.find(first) is some(index) { Window.scroll_into_view("remark-{index}") }
+}
+
+pub fn follow_hint() {
+  match @hint {
+    some(:mistake(record)) => change(it => it.erase(record.cell))
+    some(:step(record, _)) => change(it => it.place(record))
+    none => return
+  }
+}
+
 pub action start_over() {
   skip if running
 
@@ -109,6 +129,9 @@ fn change(make_move: fn(edit Board)) { replace_board(it => @history.change(edit 
 fn replace_board(alter: fn(edit Board)) {
   var altered = copy @board
   alter(edit altered)
+
+  // A hint stays up while the player thinks it through in pencil.
+  if altered.records != @board.records { @hint = none }
   shelf.save(altered, @puzzle.answer)
   @notice = none
 }

@@ -65,6 +65,7 @@
 }
 
 .square:hover { background: #ffffff10 }
+.square.hinted { background: #ffb43a1f; box-shadow: inset 0 0 0 2px var(--lamp) }
 .square.wrong { background: #ff5d5d26; box-shadow: inset 0 0 0 2px var(--alarm) }
 
 .socket { width: var(--disc); height: var(--disc); border: 2px dashed #ffffff26; border-radius: 50% }

@@ -53,6 +53,7 @@ view Square(cell: Cell) {
   <button
     id="cell-{cell.week + 1}-{cell.position}"
     class="plain square"
+    class.hinted={game.hint?.cell() == cell}
     class.wrong={game.comebacks.any(record => record.cell == cell)}
     aria-label="Week {cell.week + 1}, number {cell.position}: {contents(cell)}"
     on.click={game.use(game.tool, cell)}

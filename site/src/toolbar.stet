@@ -18,6 +18,10 @@ pub view Toolbar() {
     <IconButton label="Start over" disabled={game.board.is_empty()} on.click={game.start_over()}>
       <Icon name={icons.trash_2}/>
     </IconButton>
+    <button class="hint" disabled={game.is_solved} on.click={game.ask_for_hint()}>
+      <Icon name={icons.lightbulb}/>
+      "Hint"
+    </button>
   </div>
 }
 

@@ -47,6 +47,7 @@ li p { margin: 0 }
 .kept { color: var(--pale-ink) }
 .kept .title { background: color-mix(in oklab, var(--song) 40%, var(--cream)); color: #55464a }
 .broken { background: #ffd3c8 }
+.cited { background: #ffe39c; box-shadow: inset 0 0 0 1.5px #d98a00 }
 
 .verdict {
   display: grid;
@@ -77,3 +78,8 @@ li p { margin: 0 }
 }
 
 .title:hover, .title[aria-pressed="true"] { box-shadow: 0 0 0 1.5px var(--ink) }
+
+/* A remark that's scrolled to has to clear the chart, which sticks to the top of a phone. */
+@media (max-width: 56rem) and (min-height: 40rem) {
+  .remark { scroll-margin: 29rem 0 1rem }
+}

@@ -1,0 +1,44 @@
+import test_tabs { css, open_tab }
+import ./player { coach, drawn, fill_in }
+
+with test_tabs
+
+test "a hint points to a square and its remark, and gives the song only when asked" {
+  tab = open_tab("/")
+  tab.click("Hint")
+  expect coach(tab)
+    == "Your chart and the highlighted remark are enough to settle number 1 in week 2."
+  expect tab.attribute(css(".hinted"), "aria-label") == "Week 2, number 1: empty"
+  expect tab.texts(css(".cited")) == ["A second straight week at number one for Barefoot Radar."]
+  tab.click("Reveal it")
+  expect drawn(tab) == ".... B... .... .... .... ...."
+  expect tab.count(css(".hinted, .cited")) == 0
+}
+
+test "a hint finds a mistake that no single remark shows" {
+  tab = open_tab("/")
+  fill_in(tab, "D.A.")
+  expect tab.count(css(".broken")) == 0
+  tab.click("Hint")
+  expect coach(tab) == "Arcade Angel wasn't number 3 in week 1."
+  tab.click("Take it off")
+  expect drawn(tab).starts_with("D...")
+}
+
+test "a hint outlasts a pencil note, but not a change of tape" {
+  tab = open_tab("/")
+  tab.click("Hint")
+  tab.click("Pencil")
+  fill_in(tab, "A...")
+  expect tab.is_visible("Reveal it")
+  tab.click("Next tape")
+  expect not tab.is_visible("Reveal it")
+}
+
+test "a hint goes when the record that it rested on is undone" {
+  tab = open_tab("/")
+  fill_in(tab, "D...")
+  tab.click("Hint")
+  tab.click("Undo")
+  expect tab.count(css(".hinted")) == 0
+}
