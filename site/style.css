@@ -43,3 +43,7 @@ body {
 .song-7 { --song: #7af0f0 }
 .song-8 { --song: #d9d2cb }
 .song-9 { --song: #b6e04a }
+
+@media (prefers-reduced-motion: reduce) {
+  * { animation: none !important; transition: none !important }
+}

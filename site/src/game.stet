@@ -133,5 +133,6 @@ fn replace_board(alter: fn(edit Board)) {
   // A hint stays up while the player thinks it through in pencil.
   if altered.records != @board.records { @hint = none }
   shelf.save(altered, @puzzle.answer)
+  if @is_solved { @held = none }
   @notice = none
 }

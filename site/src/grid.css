@@ -115,6 +115,11 @@
   white-space: nowrap;
 }
 
+.solved { box-shadow: 0 0 0 2px var(--lamp), 0 0 3rem #ffb43a30 }
+.solved .lines path { filter: drop-shadow(0 0 4px color-mix(in srgb, var(--song) 55%, transparent)) }
+.solved .record { animation: spin 1.8s ease-out }
+
+@keyframes spin { from { rotate: -2turn } }
 @keyframes appear { from { opacity: 0 } }
 @keyframes land { from { scale: 1.35; rotate: -70deg; opacity: 0 } }
 

@@ -7,7 +7,7 @@ import ./lines { cell_size, moves_on }
 import ./singles { letter_of }
 
 pub view Grid() {
-  <div class="chart">
+  <div class="chart" class.solved={game.is_solved}>
     <Lines/>
     <div role="grid" aria-label="Chart positions by week">
       <div role="row" class="weeks">

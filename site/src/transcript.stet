@@ -3,6 +3,7 @@ import icons { Icon }
 import ./chart { Song, Week, week_count }
 import ./clues { Verdict }
 import ./game
+import ./sign_off { SignOff }
 import ./wording { line_for, small_talk }
 
 pub view Transcript() {
@@ -16,6 +17,7 @@ pub view Transcript() {
       </p>
     </header>
     <div class="pages" tabindex="0">
+      if game.is_solved { <SignOff/> }
       for week in 0..week_count {
         <h3>
           <span class="stamp">"Week {week + 1}"</span>

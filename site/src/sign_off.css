@@ -1,0 +1,28 @@
+section {
+  display: grid;
+  gap: 0.7rem;
+  margin-top: 0.6rem;
+  padding: 1rem;
+  border-radius: 12px;
+  background: linear-gradient(160deg, #47224a, var(--studio));
+  color: var(--cream);
+  scroll-margin: 29rem 0 1rem;
+  animation: rise 0.5s;
+}
+
+header { display: flex; align-items: center; gap: 0.9rem }
+.record { flex: none; width: 4rem; height: 4rem; animation: spin 2.5s ease-out }
+h3 { margin: 0; font: 800 1.3rem/1.25 var(--font-heading); color: var(--lamp) }
+p { margin: 0; font-size: 0.9rem; line-height: 1.35 }
+
+ol { display: grid; grid-template-columns: auto 1fr auto; gap: 0.15rem 0.6rem; margin: 0; padding: 0 }
+li { display: grid; grid-column: 1 / -1; grid-template-columns: subgrid; align-items: center; margin: 0; font-size: 0.8rem }
+li b { text-align: right; font-variant-numeric: tabular-nums }
+.bar { height: 0.55rem; border-radius: 1rem; background: var(--song); transform-origin: left; animation: grow 1s }
+
+small { font-size: 0.72rem; color: var(--faded) }
+footer { display: flex; flex-wrap: wrap; gap: 0.5rem }
+
+@keyframes rise { from { opacity: 0 } }
+@keyframes spin { from { rotate: -3turn } }
+@keyframes grow { from { scale: 0 1 } }

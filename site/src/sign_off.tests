@@ -1,0 +1,31 @@
+import test_tabs { css, open_tab }
+import ./player { drawn, fill_in, first_answer, square }
+
+with test_tabs
+
+test "a restored chart has the summer's standings, and leads to the next tape" {
+  tab = open_tab("/")
+  expect not tab.is_visible("That's our summer!")
+  fill_in(tab, first_answer)
+  expect tab.is_visible("That's our summer!")
+  expect tab.is_visible("The biggest hit of them all was Barefoot Radar, by Lola Zephyr.")
+  expect tab.texts(css("#sign-off li > :not(.bar)")).join(" ")
+    == "Barefoot Radar 23 Deckchair Days 16 Echo Motel 14 Chlorine Kiss 3 Foam Party Blues 3 Arcade Angel 1"
+  expect (tab.attribute(css(".song-3 .bar"), "style") else "").contains("69%")
+  tab.click("Play another tape")
+  expect tab.address() == "/?show=breakfast&tape=2" and not tab.is_visible("That's our summer!")
+}
+
+test "a stray click doesn't spoil a restored chart" {
+  tab = open_tab("/")
+  fill_in(tab, first_answer)
+  fill_in(tab, "A...")
+  tab.click("Erase")
+  tab.click(square(2, 2))
+  expect drawn(tab) == first_answer
+}
+
+test "the host crowns nobody in a tie" {
+  expect not last_word([Standing { song: 0, points: 9 }, Standing { song: 1, points: 9 }], [])
+    .contains("biggest")
+}
