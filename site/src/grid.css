@@ -64,7 +64,7 @@
   touch-action: manipulation;
 }
 
-.square:hover { background: #ffffff10 }
+.square:hover, .square:focus { background: #ffffff10 }
 .square.hinted { background: #ffb43a1f; box-shadow: inset 0 0 0 2px var(--lamp) }
 .square.wrong { background: #ff5d5d26; box-shadow: inset 0 0 0 2px var(--alarm) }
 

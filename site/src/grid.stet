@@ -3,10 +3,14 @@ import ./artwork { Record }
 import ./board { Cell }
 import ./chart { week_count }
 import ./game
+import ./keyboard
 import ./lines { cell_size, moves_on }
 import ./singles { letter_of }
 
 pub view Grid() {
+  // The Tab key stops at just one square, and the arrow keys reach the rest.
+  var tab_stop = Cell { week: 0, position: 1 }
+
   <div class="chart" class.solved={game.is_solved}>
     <Lines/>
     <div role="grid" aria-label="Chart positions by week">
@@ -20,7 +24,9 @@ pub view Grid() {
         <div role="row" class="positions">
           <span role="rowheader">"{position}"</span>
           for week in 0..week_count {
-            <div role="gridcell"><Square cell={Cell { week, position }}/></div>
+            <div role="gridcell">
+              <Square cell={Cell { week, position }} tab_stop={edit @tab_stop}/>
+            </div>
           }
         </div>
       }
@@ -46,16 +52,19 @@ view Lines() {
   </svg>
 }
 
-view Square(cell: Cell) {
+view Square(cell: Cell, edit tab_stop: Cell) {
   live song = game.board.song_at(cell)
   live notes = game.board.notes_at(cell)
 
   <button
-    id="cell-{cell.week + 1}-{cell.position}"
+    id={keyboard.id_of(cell)}
     class="plain square"
     class.hinted={game.hint?.cell() == cell}
     class.wrong={game.comebacks.any(record => record.cell == cell)}
     aria-label="Week {cell.week + 1}, number {cell.position}: {contents(cell)}"
+    tabindex={if @tab_stop == cell { 0 } else { -1 }}
+    on.focus={@tab_stop = cell}
+    on.keydown={keyboard.press_in(cell, event)}
     on.click={game.use(game.tool, cell)}
     on.contextmenu.prevent={game.use(:pencil, cell)}
   >

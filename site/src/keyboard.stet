@@ -1,0 +1,67 @@
+// Playing with the keys.
+import widgets/shortcuts
+import ./board { Cell }
+import ./chart { Song, week_count }
+import ./game
+import ./singles { letter_of }
+
+pub type Command = pencil | hint | undo | redo
+
+pub const commands: List<shortcuts.Command<Command>> = [
+  shortcuts.Command { id: Command.pencil, label: "Pencil on or off", keys: "p" },
+  shortcuts.Command { id: Command.hint, label: "Hint", keys: "?" },
+  shortcuts.Command { id: Command.undo, label: "Undo", keys: "mod+z" },
+  shortcuts.Command { id: Command.redo, label: "Redo", keys: "mod+shift+z" },
+]
+
+var listener = shortcuts.Listener()
+
+pub fn press_anywhere(event: KeyEvent) {
+  if song_typed(event) is some(song) { return game.pick_up(song) }
+  match @listener.press(event, commands) {
+    some(:pencil) => game.choose(if game.tool == :pencil { :pen } else { :pencil })
+    some(:hint) => game.ask_for_hint()
+    some(:undo) => game.undo_move()
+    some(:redo) => game.redo_move()
+    none => return
+  }
+}
+
+pub fn press_in(cell: Cell, event: KeyEvent) {
+  if has_modifier(event) { return }
+  match event.key {
+    "ArrowLeft" => focus_square(cell.week - 1, cell.position)
+    "ArrowRight" => focus_square(cell.week + 1, cell.position)
+    "ArrowUp" => focus_square(cell.week, cell.position - 1)
+    "ArrowDown" => focus_square(cell.week, cell.position + 1)
+    "Backspace" | "Delete" => game.use(:eraser, cell)
+    else => {
+      game.pick_up(song_typed(event) else return)
+      game.use(if event.shift { :pencil } else { game.tool }, cell)
+    }
+  }
+
+  event.prevent_default()
+  event.stop_propagation()
+}
+
+pub fn id_of(cell: Cell) -> HtmlName { "cell-{cell.week + 1}-{cell.position}" }
+
+// The focus stops at the edges of the grid.
+fn focus_square(week: Int, position: Int) {
+  if 0 <= week < week_count and 1 <= position <= game.shape.positions {
+    Window.focus(id_of(Cell { week, position }))
+  }
+}
+
+fn has_modifier(event: KeyEvent) -> Bool { event.ctrl or event.meta or event.alt }
+
+// A key that's held down counts once, or its record would flicker on and off.
+fn song_typed(event: KeyEvent) -> Song? {
+  if has_modifier(event) or event.repeat { return none }
+  for song in 0..game.shape.songs {
+    if event.key.equals_no_case_ascii(letter_of(song)) { return song }
+  }
+
+  none
+}

@@ -1,0 +1,39 @@
+import test_tabs { css, open_tab }
+import ./player { drawn, square }
+
+with test_tabs
+
+test "arrows move, letters place, Shift pencils and Backspace clears" {
+  tab = open_tab("/")
+  tab.focus(square(1, 1))
+  for key in "up left d down b right a backspace down shift+f".words() { tab.press(key) }
+  expect drawn(tab) == "DB.. .... .... .... .... ...."
+  expect tab.is_focused(square(2, 3)) and tab.texts(css("#cell-2-3 .note")) == ["F"]
+}
+
+test "a letter that isn't on this tape, or that comes with Ctrl, places nothing" {
+  tab = open_tab("/")
+  tab.press_in(square(1, 1), each("g", "ctrl+c"))
+  expect tab.count(css(".placed")) == 0
+}
+
+test "outside the grid, a letter only picks up its record" {
+  tab = open_tab("/")
+  tab.press("e")
+  expect tab.attribute("Pick up Echo Motel", "aria-pressed") == "true"
+  expect tab.count(css(".placed")) == 0
+}
+
+test "there are keys for the pencil, undo, redo and a hint" {
+  tab = open_tab("/")
+  tab.focus(square(1, 1))
+  for key in "p a b c ctrl+z ctrl+z ctrl+shift+z ?".words() { tab.press(key) }
+  expect tab.texts(css(".note")) == ["A", "B"] and tab.is_visible("Reveal it")
+}
+
+test "the grid keeps a tab stop when it shrinks" {
+  tab = open_tab("/?show=midnight")
+  tab.focus(square(6, 6))
+  tab.click(css("#breakfast"))
+  expect tab.count(css(`.square[tabindex="0"]`)) == 1
+}
