@@ -10,7 +10,7 @@ h1 { margin: 0; font: 800 1.65rem/1.15 var(--font-heading); letter-spacing: -0.0
 h1 em { font-style: normal; color: var(--lamp) }
 hgroup p { margin: 0; font-size: 0.875rem; color: var(--faded) }
 
-nav { display: flex; align-items: center; gap: 0.4rem }
+.controls, nav { display: flex; align-items: center; gap: 0.4rem }
 nav b, nav small { display: block; line-height: 1.2; text-align: center; white-space: nowrap }
 nav small { font-size: 0.68rem; color: var(--faded) }
 
@@ -45,7 +45,7 @@ nav small { font-size: 0.68rem; color: var(--faded) }
 @media (max-width: 56rem) {
   .name svg { width: 2.4rem }
   h1 { font-size: 1.25rem }
-  nav { flex: 1 1 19rem; min-width: 0; gap: 0 }
+  .controls, nav { flex: 1 1 22rem; min-width: 0; gap: 0 }
   .dial { flex: 1; width: 0 }
   .dial a { font-size: 0.72rem }
   nav small { font-size: 0.58rem }

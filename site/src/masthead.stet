@@ -1,5 +1,6 @@
 // The page's title, and the controls that choose a tape.
 import icons { Icon }
+import ./help { HelpButton }
 import ./shelf { address_of }
 import ./tapes { Show }
 
@@ -17,7 +18,10 @@ pub view Masthead() {
         <p>"The charts are lost. Only the host's chatter survives."</p>
       </hgroup>
     </div>
-    <Tuner/>
+    <div class="controls">
+      <Tuner/>
+      <HelpButton/>
+    </div>
   </header>
 }
 

@@ -25,6 +25,8 @@ header p { margin: 0; font-size: 0.8rem; color: var(--pale-ink) }
 
 .pages { position: relative; overflow-y: auto; padding: 0 0.6rem 1rem; outline-offset: -2px; scrollbar-width: thin }
 
+footer { padding: 0.45rem 1.1rem; background: #efdfbf; font-size: 0.75rem; line-height: 1.35; color: #55464a }
+
 h3 { display: flex; align-items: baseline; gap: 0.6rem; margin: 0.7rem 0.5rem 0.15rem; font-family: var(--font-sans) }
 h3 small { font-size: 0.78rem; font-style: italic; font-weight: 400; color: var(--pale-ink) }
 

@@ -28,6 +28,10 @@ pub view Transcript() {
       <h3><span class="stamp">"All summer"</span><small>"Time for one last look back."</small></h3>
       <Lines week={none}/>
     </div>
+    <footer>
+      "A song that drops out never returns. A new entry isn't a climber. "
+      "“Biggest” and “highest” are never ties."
+    </footer>
   </section>
 }
 
