@@ -10,6 +10,9 @@ pub view Crate() {
         class="plain song-{song}"
         aria-label="Pick up {single.title}"
         aria-pressed={game.held == song}
+        draggable="true"
+        on.dragstart={game.start_drag(song)}
+        on.dragend={game.end_drag()}
         on.click={game.toggle_held(song)}
       >
         <span class="art">

@@ -12,6 +12,7 @@ pub type Tool = pen | pencil | eraser
 
 // The record that the player has picked up.
 pub var held: Song? = none
+var is_dragging = false
 pub var tool = Tool.pen
 pub var hint: Hint? = none
 pub var history = undo.History<Board>.new()
@@ -55,6 +56,18 @@ pub fn pick_up(song: Song) {
   @held = song
   @notice = none
   if @tool == :eraser { @tool = :pen }
+}
+
+pub fn start_drag(song: Song) {
+  pick_up(song)
+  @is_dragging = true
+}
+
+pub fn end_drag() { @is_dragging = false }
+
+// A file or some text can be dropped too, and that mustn't place the record that's in hand.
+pub fn drop_on(cell: Cell) {
+  if @is_dragging and @board.song_at(cell) != @held { use(@tool, cell) }
 }
 
 pub fn choose(tool: Tool) {

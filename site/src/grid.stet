@@ -66,6 +66,8 @@ view Square(cell: Cell, edit tab_stop: Cell) {
     on.focus={@tab_stop = cell}
     on.keydown={keyboard.press_in(cell, event)}
     on.click={game.use(game.tool, cell)}
+    on.dragover.prevent={}
+    on.drop.prevent={game.drop_on(cell)}
     on.contextmenu.prevent={game.use(:pencil, cell)}
   >
     if @song is some(song) {

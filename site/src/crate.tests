@@ -1,0 +1,20 @@
+import test_tabs { css, open_tab }
+import ./player { drawn, square }
+
+with test_tabs
+
+test "a record can be dragged to a square, and dropping it there again leaves it" {
+  tab = open_tab("/")
+  for _ in 0..2 {
+    tab.drag("Pick up Echo Motel", square(1, 4))
+    expect drawn(tab).starts_with("...E")
+  }
+}
+
+test "a drag that misses places nothing, and nor does a file that's dropped later" {
+  tab = open_tab("/")
+  tab.drag("Pick up Echo Motel", css("h1"))
+  tab.add_file("notes.txt", "text/plain", "la la".bytes)
+  tab.drop_files(square(1, 1), ["notes.txt"])
+  expect tab.count(css(".placed")) == 0
+}
