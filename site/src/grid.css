@@ -96,7 +96,8 @@
 .note.held { background: var(--song); color: var(--ink) }
 
 .placed { display: grid }
-.record { width: var(--disc); height: var(--disc); border-radius: 50%; animation: land 0.25s }
+.record { width: var(--disc); height: var(--disc); border-radius: 50%; animation: land 0.25s; transition: scale 0.4s }
+.sounding .record { scale: 1.4; box-shadow: 0 0 1.5rem var(--song); transition-duration: 0.05s }
 .held .record { box-shadow: 0 0 0.9rem var(--song) }
 
 .caption {

@@ -2,6 +2,7 @@
 import ./artwork { Record }
 import ./board { Cell }
 import ./chart { week_count }
+import ./countdown
 import ./game
 import ./keyboard
 import ./lines { cell_size, moves_on }
@@ -60,6 +61,7 @@ view Square(cell: Cell, edit tab_stop: Cell) {
     id={keyboard.id_of(cell)}
     class="plain square"
     class.hinted={game.hint?.cell() == cell}
+    class.sounding={countdown.sounding == cell}
     class.wrong={game.comebacks.any(record => record.cell == cell)}
     aria-label="Week {cell.week + 1}, number {cell.position}: {contents(cell)}"
     tabindex={if @tab_stop == cell { 0 } else { -1 }}

@@ -1,6 +1,7 @@
 // The end of the tape, which is heard once the chart is restored.
 import icons { Icon }
 import ./artwork { Record }
+import ./countdown
 import ./game
 import ./shelf { address_of }
 import ./singles { Single }
@@ -34,6 +35,10 @@ pub view SignOff() {
         "Play another tape"
         <Icon name={icons.arrow_right}/>
       </a>
+      <button on.click={if countdown.is_playing { countdown.stop() } else { countdown.start() }}>
+        <Icon name={icons.music}/>
+        if countdown.is_playing { "Stop" } else { "Hear the chart" }
+      </button>
     </footer>
   </section>
 }

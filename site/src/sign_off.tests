@@ -1,4 +1,4 @@
-import test_tabs { css, open_tab }
+import test_tabs { css, open_tab, wait }
 import ./player { drawn, fill_in, first_answer, square }
 
 with test_tabs
@@ -28,4 +28,19 @@ test "a stray click doesn't spoil a restored chart" {
 test "the host crowns nobody in a tie" {
   expect not last_word([Standing { song: 0, points: 9 }, Standing { song: 1, points: 9 }], [])
     .contains("biggest")
+}
+
+test "the tune counts down each week, and stops at its end or when the chart is undone" {
+  tab = open_tab("/")
+  fill_in(tab, first_answer)
+  tab.click("Hear the chart")
+  expect tab.attribute(css(".sounding"), "id") == "cell-1-4"
+  wait(1500ms)
+  expect tab.attribute(css(".sounding"), "id") == "cell-2-3"
+  wait(6s)
+  tab.click("Hear the chart")
+  tab.click("Undo")
+  expect tab.count(css(".sounding")) == 0
+  tab.click("Redo")
+  expect tab.is_visible("Hear the chart")
 }
