@@ -25,11 +25,16 @@
   --muted: #332440;
   --secondary: #392847;
   --accent: #443153;
+  --border: #4a3859;
 }
 
 body {
   background: radial-gradient(90rem 40rem at 20% -10rem, #47224a, transparent) no-repeat var(--studio);
   color: var(--cream);
+}
+
+@media (max-width: 56rem) {
+  body { background: linear-gradient(#47224a, transparent 6.5rem) no-repeat var(--studio) }
 }
 
 /* Each song has one color, wherever it's drawn. All of them are light enough for dark text. */

@@ -1,5 +1,5 @@
-import test_tabs { css, open_tab }
-import ./player { coach, drawn, fill_in, first_answer, pick_up, square }
+import test_tabs { css, open_tab, wait }
+import ./player { coach, drawn, fill_in, pick_up, square }
 
 with test_tabs
 
@@ -99,3 +99,27 @@ test "a full chart wins only when it's right" {
   expect tab.is_visible("The chart is restored!")
   expect tab.texts(css(".tally")) == ["14/14 fit"]
 }
+
+test "the largest chart fits a small phone, and a hint's remark isn't hidden behind it" {
+  tab = open_tab("/?show=midnight")
+  tab.resize(340, 660)
+  tab.click("Hint")
+  wait(1s)
+  expect not tab.overflows_horizontally(css("html"))
+  desk = tab.bounding_box(css(".desk"))
+  remark = tab.bounding_box(css(".cited"))
+  expect desk.y + desk.height <= remark.y and remark.y + remark.height <= 660.0
+}
+
+test "a line is centered between its two squares" {
+  tab = open_tab("/")
+  (width, height) = each((1366, 768), (390, 800))
+  tab.resize(width, height)
+  fill_in(tab, ".... A... ..A.")
+  line = tab.bounding_box(css(".lines path"))
+  (first, last) = (tab.bounding_box(square(2, 1)), tab.bounding_box(square(3, 3)))
+  expect (line.x + line.width / 2.0 - last.x).abs() < 1.0
+  expect (2.0 * line.y + line.height - first.y - last.y - last.height).abs() < 2.0
+}
+
+test "nothing that a player does at random breaks the page" { open_tab("/").run_random_steps(80) }

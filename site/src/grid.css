@@ -69,6 +69,11 @@
 .square.wrong { background: #ff5d5d26; box-shadow: inset 0 0 0 2px var(--alarm) }
 
 .socket { width: var(--disc); height: var(--disc); border: 2px dashed #ffffff26; border-radius: 50% }
+.preview { display: none; width: 100%; height: 100%; opacity: 0.45 }
+
+@media (hover: hover) {
+  .square:hover .preview { display: block }
+}
 
 .notes {
   --note: min(29cqw, 42cqh, 1.7rem);

@@ -78,7 +78,11 @@ view Square(cell: Cell, edit tab_stop: Cell) {
         <span class="caption">{game.title_of(song)}</span>
       </span>
     } else if @notes.is_empty() {
-      <span class="socket"></span>
+      <span class="socket">
+        if game.tool == :pen and game.held is some(held) {
+          <Record song={held} class="preview song-{held}"/>
+        }
+      </span>
     } else {
       <span class="notes" class.crowded={@notes.size > 6}>
         for song in @notes {

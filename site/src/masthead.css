@@ -44,11 +44,11 @@ nav small { font-size: 0.68rem; color: var(--faded) }
 
 @media (max-width: 56rem) {
   .name svg { width: 2.4rem }
-  h1 { font-size: 1.25rem }
+  h1 { font-size: min(1.25rem, 5vw) }
   .controls, nav { flex: 1 1 22rem; min-width: 0; gap: 0 }
   .dial { flex: 1; width: 0 }
   .dial a { font-size: 0.72rem }
   nav small { font-size: 0.58rem }
   nav .icon { width: 1.9rem; min-width: 0; padding: 0 }
-  hgroup p { font-size: 0.75rem }
+  hgroup p { font-size: min(0.75rem, 3vw) }
 }

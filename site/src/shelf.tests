@@ -1,4 +1,4 @@
-import test_tabs { css, open_blank_tab, open_tab, wait }
+import test_tabs { css, open_tab, wait }
 import ./player { coach, drawn, fill_in, first_answer }
 
 with test_tabs

@@ -6,7 +6,7 @@ section {
   border-radius: 12px;
   background: linear-gradient(160deg, #47224a, var(--studio));
   color: var(--cream);
-  scroll-margin: 29rem 0 1rem;
+  scroll-margin: 26.5rem 0 1rem;
   animation: rise 0.5s;
 }
 

@@ -30,17 +30,18 @@ test "the host crowns nobody in a tie" {
     .contains("biggest")
 }
 
-test "the tune counts down each week, and stops at its end or when the chart is undone" {
+test "the tune counts down each week, and stops at its end or when the chart is cleared" {
   tab = open_tab("/")
-  fill_in(tab, first_answer)
+  tab.store(:local, "shelf", `{"restored":[{"show":"breakfast","number":1}]}`)
   tab.click("Hear the chart")
   expect tab.attribute(css(".sounding"), "id") == "cell-1-4"
   wait(1500ms)
   expect tab.attribute(css(".sounding"), "id") == "cell-2-3"
   wait(6s)
   tab.click("Hear the chart")
-  tab.click("Undo")
+  tab.click("Start over")
+  tab.click("Clear the chart")
   expect tab.count(css(".sounding")) == 0
-  tab.click("Redo")
+  tab.click("Undo")
   expect tab.is_visible("Hear the chart")
 }

@@ -1,4 +1,4 @@
-.toolbar { display: flex; align-items: center; gap: 0.25rem }
+.toolbar { position: relative; display: flex; align-items: center; gap: 0.25rem }
 .segmented { margin-right: 0.4rem; background: var(--console) }
 .segmented [aria-pressed="true"] { background: var(--cream); color: var(--ink) }
 .hint { margin-left: auto; color: var(--lamp) }

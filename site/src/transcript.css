@@ -81,7 +81,14 @@ li p { margin: 0 }
 
 .title:hover, .title[aria-pressed="true"] { box-shadow: 0 0 0 1.5px var(--ink) }
 
+@media (max-width: 56rem) {
+  header { padding: 1.05rem 0.8rem 0.35rem }
+  h2, .tally b { font-size: 1rem }
+  header p { font-size: 0.7rem }
+  .pages { padding-inline: 0.3rem }
+}
+
 /* A remark that's scrolled to has to clear the chart, which sticks to the top of a phone. */
 @media (max-width: 56rem) and (min-height: 40rem) {
-  .remark { scroll-margin: 29rem 0 1rem }
+  .remark { scroll-margin: 26.5rem 0 1rem }
 }
