@@ -17,8 +17,8 @@
   --alarm: #ff5d5d;
 }
 
-/* The look's surfaces are gray, and the studio's are plum. */
-:root {
+/* The look's surfaces are gray, and the studio's are plum. The studio is always dark. */
+.studio {
   --background: var(--studio);
   --card: var(--console);
   --popover: var(--console);

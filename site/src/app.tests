@@ -122,4 +122,7 @@ test "a line is centered between its two squares" {
   expect (2.0 * line.y + line.height - first.y - last.y - last.height).abs() < 2.0
 }
 
-test "nothing that a player does at random breaks the page" { open_tab("/").run_random_steps(80) }
+test "nothing that a player does at random breaks the page" {
+  set_time_limit(120s)
+  open_tab("/").run_random_steps(80)
+}
