@@ -27,7 +27,9 @@ pub fn find_hint(puzzle: Puzzle, board: Board) -> Hint? {
     board.records.has(record) and not record.is_right(puzzle.answer)
   }
 
-  claim if result is some(:step(record, clues)) { follows(record, board, puzzle.shape(), clues) }
+  claim if result is some(:step(record, clues)) {
+    record.is_right(puzzle.answer) and follows(record, board, puzzle.shape(), clues)
+  }
 
   if board.records.first_where(record => not record.is_right(puzzle.answer)) is some(wrong) {
     return Hint.mistake(wrong)
@@ -60,6 +62,8 @@ fn next_record(board: Board, shape: Shape, clues: [Clue]) -> Mark? {
 
 // Looks for one clue that settles a cell, then for two, and then for a set with none to spare.
 fn few_clues(board: Board, shape: Shape, all_clues: [Clue]) -> List<Clue> {
+  claim every clue in result { all_clues.has(clue) }
+
   if next_record(board, shape, []) is not none { return [] }
 
   options = board.options(shape)
@@ -74,13 +78,22 @@ fn few_clues(board: Board, shape: Shape, all_clues: [Clue]) -> List<Clue> {
     }
   }
 
-  // Which clues are left depends on the order that they're tried in, so this tries a few.
+  best_pared(board, shape, clues)
+}
+
+// Which clues are left depends on the order that they're tried in, so this tries two.
+fn best_pared(board: Board, shape: Shape, clues: [Clue]) -> List<Clue> {
+  claim every clue in result { clues.has(clue) }
+
   by_week = clues.sorted_by(clue => clue.remark.week() else 0)
-  orders = [by_week.reversed(), by_week, clues.reversed(), clues]
-  orders.map(order => pared(board, shape, order)).min_by(found => found.size) else []
+  early = pared(board, shape, by_week)
+  late = pared(board, shape, by_week.reversed())
+  if early.size <= late.size { early } else { late }
 }
 
 fn pared(board: Board, shape: Shape, take clues: List<Clue>) -> List<Clue> {
+  claim every clue in result { (old clues).has(clue) }
+
   for index in reverse 0..clues.size {
     spare = clues.remove(index)
     if next_record(board, shape, clues) is none { clues.insert(index, spare) }

@@ -1,4 +1,5 @@
 // A fair puzzle: the host's remarks, and the one chart that they describe.
+import ./board { Board }
 import ./chart { Chart, Shape, Song, Week, max_songs, week_count }
 import ./clues { Clue }
 import ./options { Options, Spot }
@@ -28,6 +29,13 @@ pub fn Puzzle.of(answer: Chart, clues: [Clue]) -> Puzzle? {
 }
 
 pub fn Puzzle.shape(self) -> Shape { @answer.shape }
+
+// A player whose chart keeps the rules and fits every remark is never told that it's wrong.
+pub proof fn a_chart_that_fits_wins(puzzle: Puzzle, board: Board, chart: Chart) {
+  require board.shows(chart) and fits(chart, puzzle.shape(), puzzle.clues)
+
+  claim board.shows(puzzle.answer)
+}
 
 pub fn lead_to(answer: Chart, clues: [Clue]) -> Bool {
   claim if result { is_only_fit(answer, clues) }
