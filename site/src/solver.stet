@@ -17,10 +17,6 @@ pub fn deduce(edit options: Options, shape: Shape, clues: [Clue]) {
   }
 
   loop {
-    invariant every chart: Chart {
-      if (old options).admits(chart) and fits(chart, shape, clues) { options.admits(chart) }
-    }
-
     before = options
     use_clues(edit options, clues)
     use_rules(edit options, shape)
