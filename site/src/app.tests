@@ -126,3 +126,20 @@ test "nothing that a player does at random breaks the page" {
   set_time_limit(120s)
   open_tab("/").run_random_steps(80)
 }
+
+test "the headings name the weeks, the positions and the show" {
+  tab = open_tab("/?show=drivetime")
+  expect tab.texts(css("[role=columnheader]"))[1..].join(", ")
+    == "Week 1, Week 2, Week 3, Week 4, Week 5, Week 6"
+  expect tab.texts(css("[role=rowheader]")) == ["1", "2", "3", "4", "5"]
+  expect tab.is_visible("Rex Halloway's Top 5")
+}
+
+test "an empty hand picks a record up from the chart" {
+  tab = open_tab("/")
+  fill_in(tab, "D...")
+  tab.click("Pick up Deckchair Days")
+  tab.click(square(1, 1))
+  tab.click(square(2, 3))
+  expect drawn(tab).starts_with("D... ..D.")
+}

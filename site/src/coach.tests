@@ -1,5 +1,5 @@
-import test_tabs { css, open_tab }
-import ./player { coach, drawn, fill_in }
+import test_tabs { css, open_tab, wait }
+import ./player { coach, drawn, fill_in, first_answer }
 
 with test_tabs
 
@@ -41,4 +41,33 @@ test "a hint goes when the record that it rested on is undone" {
   tab.click("Hint")
   tab.click("Undo")
   expect tab.count(css(".hinted")) == 0
+}
+
+test "hints finish the tape, and each says how many remarks it has highlighted" {
+  tab = open_tab("/")
+  var most_cited = 0
+  for _ in 0..24 {
+    tab.click("Hint")
+    cited = tab.count(css(".cited"))
+    most_cited = max(most_cited, cited)
+    expect coach(tab).contains(match cited {
+      0 => "own rules"
+      1 => "the highlighted remark "
+      else => "the {cited} highlighted remarks"
+    })
+
+    tab.click("Reveal it")
+  }
+
+  expect drawn(tab) == first_answer and most_cited > 1
+}
+
+test "a broken remark that's out of sight can be brought into view" {
+  tab = open_tab("/")
+  tab.resize(390, 700)
+  fill_in(tab, "C...")
+  expect tab.bounding_box(css(".broken")).y > 700.0
+  tab.click("Show the remark")
+  wait(1s)
+  expect tab.bounding_box(css(".broken")).y < 680.0
 }

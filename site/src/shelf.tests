@@ -84,3 +84,20 @@ test "the game goes on when storage is full" {
   fill_in(tab, "AB..")
   expect drawn(tab).starts_with("AB..")
 }
+
+test "the tape before the first is the last" {
+  tab = open_tab("/")
+  tab.click("Previous tape")
+  expect tab.texts(css(".counter b")) == ["999"]
+}
+
+test "agreeing to start over doesn't clear a tape that Back has gone to meanwhile" {
+  tab = open_tab("/")
+  fill_in(tab, "A...")
+  tab.click("Next tape")
+  fill_in(tab, "B...")
+  tab.click("Start over")
+  tab.back()
+  if tab.is_visible("Clear the chart") { tab.click("Clear the chart") }
+  expect drawn(tab).starts_with("A...")
+}

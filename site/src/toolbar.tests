@@ -80,3 +80,11 @@ test "starting over asks first, and can be undone" {
   tab.click("Undo")
   expect drawn(tab).starts_with("AB..")
 }
+
+test "a right click pencils without changing the tool" {
+  tab = open_tab("/")
+  pick_up(tab, 'C')
+  tab.right_click(square(1, 1))
+  tab.click(square(2, 1))
+  expect first_notes(tab) == ["C"] and drawn(tab).starts_with(".... C...")
+}
