@@ -61,6 +61,9 @@ fn topic_of(news: News) -> Topic {
 // A summer is too dull to use unless it has all of these, and the host gets to them first.
 const headlines: List<Topic> = [:climber, :rivalry, :peak, :swap, :streak]
 
+// The headlines, and one remark to open week 1, are said whether or not they're needed.
+const always_said = headlines.size + 1
+
 pub fn make_puzzle(tape: Tape) -> Puzzle {
   var rng = random.new(tape.seed())
   loop {
@@ -100,9 +103,8 @@ fn say_enough(chart: Chart, remarks: [Remark]) -> List<Clue> {
   var clues = List<Clue>(), options = Options(chart.shape)
   for remark in remarks {
     clue = Clue(remark)
-    if clue.verdict(options) == :kept or clues.any(said => is_echo(remark, said.remark)) {
-      continue
-    }
+    is_dull = clue.verdict(options) == :kept or clues.any(said => is_echo(remark, said.remark))
+    if is_dull and clues.size >= always_said { continue }
 
     clues.push(clue)
     deduce(edit options, chart.shape, clues)
@@ -120,9 +122,9 @@ fn is_echo(remark: Remark, earlier: Remark) -> Bool {
     and topic_of(remark.news) == topic_of(earlier.news)
 }
 
-// Drops each clue that the rest can do without, apart from the headlines and the opener.
+// Drops each clue that the rest can do without.
 fn without_spares(chart: Chart, take clues: List<Clue>) -> List<Clue> {
-  for index in reverse headlines.size + 1..clues.size {
+  for index in reverse always_said..clues.size {
     spare = clues.remove(index)
     if not lead_to(chart, clues) { clues.insert(index, spare) }
   }

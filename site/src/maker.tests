@@ -1,11 +1,16 @@
 import ./samples { spelled }
 
-test "a tape has every headline, and is short enough to read" {
-  tape = Tape { show: each(Show.breakfast, :drivetime, :midnight), number: each(1, 2, 3, 500, 999) }
+test "a tape has every headline and an opener, and is short enough to read" {
+  tape = Tape {
+    show: each(Show.breakfast, :drivetime, :midnight),
+    number: each(1, 2, 3, 5, 500, 999),
+  }
+
   puzzle = make_puzzle(tape)
   topics = puzzle.clues.map(clue => topic_of(clue.remark.news))
   expect puzzle.shape() == tape.show.shape()
   expect headlines.all(topic => topics.has(topic))
+  expect puzzle.clues.any(clue => clue.remark.week() == 0)
   expect topics.size <= 5 * tape.show.positions
 }
 
