@@ -41,7 +41,7 @@ These proofs are about remarks as remarks.stet defines them, and not about their
 
 ## What's only tested
 
-The host's wording, the filter for misleading remarks, the lines, pencil notes, the red mark on a song that returns, the points, undo, saving, the keys, dragging and the layout. slow/every_tape.stet makes all 2,997 tapes, and finishes each by hints alone. The order of the closing tune is tested, but its sound isn't, and nor is the right click.
+The host's wording, the filter for misleading remarks, the lines, pencil notes, the red mark on a song that returns, the points, undo, saving, the keys, dragging and the layout. slow/every_tape.stet makes all 2,997 tapes, and finishes each by hints alone. The order of the closing tune is tested, but its sound isn't.
 
 ## The code
 

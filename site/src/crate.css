@@ -29,6 +29,10 @@ small { font-size: 0.7rem; color: var(--faded) }
 
 .crowded small { display: none }
 
+@media (max-width: 72rem) {
+  .crowded b { display: none }
+}
+
 @media (max-width: 56rem) {
   b, small { display: none }
   button { padding: 0.4rem 0 }

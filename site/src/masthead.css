@@ -42,13 +42,16 @@ nav small { font-size: 0.68rem; color: var(--faded) }
 .counter { display: flex; align-items: center }
 .counter b { font: 700 1.1rem/1.1 var(--font-typed); letter-spacing: 0.08em }
 
-@media (max-width: 56rem) {
+@media (max-width: 64rem) {
   .name svg { width: 2.4rem }
   h1 { font-size: min(1.25rem, 5vw) }
+  hgroup p { font-size: min(0.75rem, 3vw) }
+}
+
+@media (max-width: 56rem) {
   .controls, nav { flex: 1 1 22rem; min-width: 0; gap: 0 }
   .dial { flex: 1; width: 0 }
   .dial a { font-size: 0.72rem }
   nav small { font-size: 0.58rem }
   nav .icon { width: 1.9rem; min-width: 0; padding: 0 }
-  hgroup p { font-size: min(0.75rem, 3vw) }
 }
