@@ -42,6 +42,7 @@ h3 small { font-size: 0.78rem; font-style: italic; font-weight: 400; color: var(
 ul { margin: 0; padding: 0; list-style: none }
 li { margin: 0; padding: 0.2rem 0.5rem; border-radius: 5px; font: 0.84rem/1.55 var(--font-typed) }
 li p { margin: 0 }
+.unbroken { white-space: nowrap }
 .static { color: var(--pale-ink) }
 
 .remark { display: flex; gap: 0.5rem; scroll-margin: 2rem }

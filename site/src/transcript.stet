@@ -65,7 +65,9 @@ view Line(index: Size) {
       for at, piece in line_for(clue.remark, index) key at {
         match piece {
           :words(words) => "{words}"
-          :title(song) => <Title song={song}/>
+          :title(song, punctuation) => <span class="unbroken">
+            <Title song={song}/>{punctuation}
+          </span>
         }
       }
     </p>

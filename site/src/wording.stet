@@ -2,28 +2,30 @@
 import ./chart { Song, week_count }
 import ./remarks { Honor, News, Remark }
 
-pub type Piece = words(Text) | title(Song)
+// A title holds on to the punctuation after it, so that a line doesn't break between them.
+pub type Piece = words(Text) | title(song: Song, punctuation: Text)
 
 // Different numbers for `variety` give different ways of saying the same thing.
 pub fn line_for(remark: Remark, variety: Size) -> List<Piece> {
   ways = ways_to_say(remark.news)
   var pieces = List<Piece>(), words = ""
-  for char in ways[variety % ways.size].chars {
-    song = match char {
-      '$' => remark.song
-      '%' => remark.rival() else panic("this remark has no rival")
-      else => {
-        words.push_char(char)
-        continue
-      }
+  for index, word in ways[variety % ways.size].words().list() {
+    if index > 0 { words.push(' ') }
+    if song_named_by(word, remark) is some(song) {
+      pieces.push(:words(replace(edit words, "")))
+      pieces.push(:title(song, word[1..]))
+    } else {
+      words.add(word)
     }
-
-    pieces.push(:words(replace(edit words, "")))
-    pieces.push(:title(song))
   }
 
   pieces.push(:words(words))
   pieces
+}
+
+fn song_named_by(word: Str, remark: Remark) -> Song? {
+  if word.starts_with("$") { return remark.song }
+  if word.starts_with("%") { remark.rival() } else { none }
 }
 
 const numbers: List<Text> = ["no", "one", "two", "three", "four", "five", "six"]

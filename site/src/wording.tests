@@ -8,7 +8,7 @@ fn said(news: News) -> Text {
     for piece in line_for(Remark { song: a, news }, variety) {
       match piece {
         :words(words) => line.add(words)
-        :title(song) => line.add(letter_of(song))
+        :title(song, punctuation) => line.add(letter_of(song) + punctuation)
       }
     }
 
