@@ -10,9 +10,9 @@ The page is written in Stet, whose pages are experimental. It has only been trie
 
     stet run --watch                 # serves it at http://127.0.0.1:8080
     stet test                        # some of the page tests need Chromium
+    stet test --scripts              # also makes and plays every tape
     stet prove
     stet release                     # writes the site to site/dist
-    stet build slow/every_tape.stet -o tmp/every_tape && tmp/every_tape
 
 ## The rules
 
@@ -41,7 +41,7 @@ These proofs are about remarks as remarks.stet defines them, and not about their
 
 ## What's only tested
 
-The host's wording, the filter for misleading remarks, the lines, pencil notes, the red mark on a song that returns, the points, undo, saving, the keys, dragging and the layout. slow/every_tape.stet makes all 2,997 tapes, and finishes each by hints alone. The order of the closing tune is tested, but its sound isn't.
+The host's wording, the filter for misleading remarks, the lines, pencil notes, the red mark on a song that returns, the points, undo, saving, the keys, dragging and the layout. test/every_tape.sh makes all 2,997 tapes, and finishes each by hints alone. The order of the closing tune is tested, but its sound isn't.
 
 ## The code
 
@@ -57,7 +57,7 @@ It's all in site/src.
 | shelf, game, keyboard, countdown | State and saving |
 | app, masthead, crate, grid, toolbar, coach, transcript, sign_off, help, artwork | The views |
 
-Saved games and links name a puzzle only by its show and number. So a change to how puzzles are made, even to the solver's strength, spoils them. A test pins the first tape of each show.
+Saved games and links name a puzzle only by its show and number. So a change to how puzzles are made, even to the solver's strength, spoils them. test/every_tape.sh pins every tape's singles, chart and remarks.
 
 The page uses Stet's look, icons, dialogs, tooltips, shortcuts and undo. It leaves out these parts:
 

@@ -1,5 +1,5 @@
 import test_tabs { css, open_tab, wait }
-import ./player { coach, drawn, fill_in, first_answer }
+import ./player { coach, drawn, fill_in, first_answer, open_restored }
 
 with test_tabs
 
@@ -31,6 +31,17 @@ test "a record from a larger show isn't carried into a smaller one" {
   expect coach(tab).starts_with("Read what the host said.")
   tab.click(css("#midnight"))
   expect tab.address() == "/?show=midnight&tape=7" and drawn(tab).starts_with(".....J")
+}
+
+// test/every_tape.sh pins every tape, but in native code, and not by way of its address.
+test "a link always opens the same chart" {
+  (show, number, answer) = each(
+    ("breakfast", 999, "AFBD AFBC FABC ACBF CABF AFCE"),
+    ("drivetime", 500, "AHDGB DAGBH GADEB GDBAC GBFDA BGFAD"),
+    ("midnight", 12, "AFDBGC AFDCBJ AFCJDB AECFBJ ACEFIH EAFIHC"),
+  )
+
+  expect drawn(open_restored(show, number)) == answer
 }
 
 test "an address that names no real tape resumes the last one" {
