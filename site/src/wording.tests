@@ -1,5 +1,10 @@
+import random
+import ./chart { Shape, max_positions, max_songs }
+import ./host { fair_remarks }
+import ./listener { understand }
 import ./samples { a, b }
 import ./singles { letter_of }
+import ./summers { invent_chart }
 
 // Every way of saying this about A, with letters for titles.
 fn said(news: News) -> Text {
@@ -65,5 +70,69 @@ test "only an honor is called biggest or highest, and a line names just its own 
   for way in ways_to_say(news) {
     expect (way.contains("biggest") or way.contains("highest")) == (news is :wins(_, _))
     expect way.has('$') and way.has('%') == (Remark { song: a, news }.rival() is not none)
+  }
+}
+
+const titles: List<Text> = List.filled_by(max_songs, song => "<{letter_of(song)}>")
+
+fn spoken(remark: Remark, variety: Size) -> Text {
+  pieces = line_for(remark, variety).map(piece => match piece {
+    :words(words) => words
+    :title(song, punctuation) => titles[song] + punctuation
+  })
+
+  pieces.join("")
+}
+
+// All that the host could say of a song, on any chart.
+fn all_news(song: Song) -> List<News> {
+  var found = List<News>()
+  for weeks in 1..=week_count { found.extend([News.lasts(weeks), :reigns(weeks)]) }
+  for week in 1..week_count {
+    found.extend([News.enters(week), :drops_out(week), :climbs(week), :falls(week)])
+    for honor in Honor.all { found.push(:wins(week, honor)) }
+    for distance in -5..=5 { found.push(:moves(week, distance)) }
+  }
+
+  for position in 1..=max_positions {
+    found.extend([News.peaks(position), :sits(0, position)])
+    for week in 1..week_count {
+      found.extend([News.sits(week, position), :enters_at(week, position)])
+      for since in 0..week { found.push(:stays(week, position, since)) }
+    }
+  }
+
+  for rival in 0..max_songs {
+    if rival == song { continue }
+    found.push(:never_above(rival))
+    for week in 0..week_count {
+      found.extend([News.beats(week, rival), :just_beats(week, rival)])
+    }
+
+    for week in 1..week_count {
+      found.extend([News.swaps(week, rival), :replaces(week, rival)])
+    }
+  }
+
+  found
+}
+
+test "every way of saying every remark means just that remark" {
+  song = each(0..max_songs)
+  for news in all_news(song) {
+    remark = Remark { song, news }
+    for variety in 0..=ways_to_say(news).size {
+      line = spoken(remark, variety)
+      expect (line, understand(line, remark.week(), titles)) == (line, remark)
+    }
+  }
+}
+
+test "the host has nothing to say that the test above leaves out" (seed: u32, song: Song) {
+  var rng = random.new(seed)
+  chart = invent_chart(Shape { positions: max_positions, songs: max_songs }, edit rng)
+  covered = all_news(song)
+  for remark in fair_remarks(chart) {
+    if remark.song == song { expect covered.has(remark.news) }
   }
 }
