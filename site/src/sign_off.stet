@@ -1,11 +1,12 @@
 // The end of the tape, which is heard once the chart is restored.
 import icons { Icon }
 import ./artwork { Record }
+import ./chart { Chart }
 import ./countdown
 import ./game
 import ./shelf { address_of }
 import ./singles { Single }
-import ./standings { Standing, biggest_hit, standings_of }
+import ./standings { biggest_hit, standings_of }
 
 pub view SignOff() {
   live standings = standings_of(game.puzzle.answer)
@@ -15,7 +16,7 @@ pub view SignOff() {
       <Record song={@standings[0].song} class="record"/>
       <div>
         <h3>"That's our summer!"</h3>
-        <p>{last_word(@standings, game.singles)}</p>
+        <p>{last_word(game.puzzle.answer, game.singles)}</p>
       </div>
     </header>
     <ol aria-label="Points for the summer">
@@ -43,9 +44,9 @@ pub view SignOff() {
   </section>
 }
 
-fn last_word(standings: [Standing], singles: [Single]) -> Text {
-  best = biggest_hit(standings)
+fn last_word(chart: Chart, singles: [Single]) -> Text {
+  best = biggest_hit(chart)
     else return "It's a dead heat at the top, so they'll have to share the crown."
-  single = singles[best.song]
+  single = singles[best]
   "The biggest hit of them all was {single.title}, by {single.artist}."
 }

@@ -1,5 +1,6 @@
 import test_tabs { css, open_tab, wait }
 import ./player { drawn, fill_in, first_answer, square }
+import ./samples { chart_from }
 
 with test_tabs
 
@@ -26,8 +27,8 @@ test "a stray click doesn't spoil a restored chart" {
 }
 
 test "the host crowns nobody in a tie" {
-  expect not last_word([Standing { song: 0, points: 9 }, Standing { song: 1, points: 9 }], [])
-    .contains("biggest")
+  chart = chart_from("AB AB AB BA BA BA", 2, 2) else panic("it keeps the rules")
+  expect last_word(chart, []) == "It's a dead heat at the top, so they'll have to share the crown."
 }
 
 test "the tune counts down each week, and stops at its end or when the chart is cleared" {
