@@ -31,6 +31,16 @@ pub fn find_hint(puzzle: Puzzle, board: Board) -> Hint? {
     record.is_right(puzzle.answer) and follows(record, board, puzzle.shape(), clues)
   }
 
+  // A step is on an empty square of this chart, and cites only remarks that are on the tape.
+  claim if result is some(:step(record, clues)) {
+    record.cell.position <= puzzle.shape().positions
+      and board.song_at(record.cell) is none
+      and every clue in clues { puzzle.clues.has(clue) }
+  }
+
+  // Revealing it never pushes one of the player's records off the board.
+  claim if result is some(:step(record, _)) { board.has_room_for(record) }
+
   if board.records.first_where(record => not record.is_right(puzzle.answer)) is some(wrong) {
     return Hint.mistake(wrong)
   }
@@ -48,6 +58,9 @@ spec fn follows(record: Mark, board: Board, shape: Shape, clues: [Clue]) -> Bool
 // The first empty cell that these clues settle.
 fn next_record(board: Board, shape: Shape, clues: [Clue]) -> Mark? {
   claim if result is some(record) { follows(record, board, shape, clues) }
+  claim if result is some(record) {
+    record.cell.position <= shape.positions and board.song_at(record.cell) is none
+  }
 
   var options = board.options(shape)
   deduce(edit options, shape, clues)

@@ -1,3 +1,4 @@
+import random
 import ./maker { make_puzzle }
 import ./samples { a, b, c, board_from, mark, small_chart, small_clues }
 import ./tapes { Show, Tape }
@@ -33,4 +34,14 @@ fn walk_through(tape: Tape) -> List<Int> {
 
 test "hints alone finish a tape" {
   _ = walk_through(Tape { show: each(Show.breakfast, :drivetime, :midnight), number: each(1, 2) })
+}
+
+test "there's a step to take, whichever squares the player has got right" (tape: Tape, seed: u32) {
+  set_time_limit(120s)
+  puzzle = make_puzzle(tape)
+  answer = Board.showing(puzzle.answer).records
+  var rng = random.new(seed), board = Board()
+  filled = rng.below(answer.size)
+  for record in rng.sample(answer, filled) { board.place(record) }
+  expect find_hint(puzzle, board) is some(:step(_, _))
 }
