@@ -1,6 +1,8 @@
 // The player's own copy of the chart, with its records and its pencil notes.
 import json { Json }
-import ./chart { Chart, Place, Position, Shape, Song, Week, max_positions, off_chart, week_count }
+import ./chart {
+  Chart, Place, Position, Shape, Song, Week, max_positions, max_songs, off_chart, week_count,
+}
 import ./clues { Clue, Verdict }
 import ./options { Options, Spot }
 
@@ -21,6 +23,13 @@ pub fn cells_of(shape: Shape) -> List<Cell> {
 
 pub data Mark { cell: Cell, song: Song }
 pub Mark is Json
+
+// Whether a chart of this shape has the mark's song and its square.
+pub fn Mark.is_within(self, shape: Shape) -> Bool {
+  claim result == (@song < shape.songs and cells_of(shape).has(@cell))
+
+  @song < shape.songs and @cell.position <= shape.positions
+}
 
 pub type Board { pub readonly records: List<Mark> = [], notes: List<Mark> = [] }
   // No position has two songs, and no song has two positions in one week.
@@ -44,6 +53,27 @@ pub fn Board.showing(chart: Chart) -> Board {
   }
 
   board
+}
+
+pub spec fn Board.is_within(self, shape: Shape) -> Bool {
+  (every record in @records { record.is_within(shape) })
+    and every note in @notes { note.is_within(shape) }
+}
+
+// Leaves out the marks that a chart of this shape has no song or no square for.
+pub fn Board.trimmed_to(self, shape: Shape) -> Board {
+  claim result.is_within(shape)
+  claim every mark: Mark {
+    result.records.has(mark) == (@records.has(mark) and mark.is_within(shape))
+      and result.notes.has(mark) == (@notes.has(mark) and mark.is_within(shape))
+  }
+
+  claim if @is_within(shape) { result == self }
+
+  Board {
+    records: @records.filter(record => record.is_within(shape)),
+    notes: @notes.filter(note => note.is_within(shape)),
+  }
 }
 
 pub fn Board.is_empty(self) -> Bool { @records.is_empty() and @notes.is_empty() }
@@ -84,7 +114,19 @@ pub fn Board.toggle_note(edit self, mark: Mark) {
 
 // Pointless notes are only hidden, so that they come back if a record turns out to be wrong.
 pub fn Board.notes_at(self, cell: Cell) -> List<Song> {
-  @notes.filter(note => note.cell == cell and @has_room_for(note)).map(note => note.song).sorted()
+  claim every song: Song {
+    result.has(song) == (@notes.has(Mark { cell, song }) and @has_room_for(Mark { cell, song }))
+  }
+
+  claim every index in 1..result.size { result[index - 1] < result[index] }
+
+  var songs = List<Song>()
+  for song in 0..max_songs {
+    note = Mark { cell, song }
+    if @notes.has(note) and @has_room_for(note) { songs.push(song) }
+  }
+
+  songs
 }
 
 fn are_rivals(mark: Mark, other: Mark) -> Bool {

@@ -31,12 +31,12 @@ pub fn latest_in(show: Show) -> Tape {
 }
 
 pub fn restored_in(show: Show) -> Int {
-  @saved.value.restored.count(restored => restored.show == show)
+  Set.of(@saved.value.restored.filter(restored => restored.show == show)).size
 }
 
 pub fn board_for(answer: Chart) -> Board {
   if @saved.value.drafts.first_where(draft => draft.tape == @tape) is some(draft) {
-    return draft.board
+    return draft.board.trimmed_to(answer.shape)
   }
 
   if @saved.value.restored.has(@tape) { Board.showing(answer) } else { Board() }

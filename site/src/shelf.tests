@@ -1,5 +1,7 @@
-import test_tabs { css, open_tab, wait }
+import test_tabs { BrowserTab, css, open_tab, wait }
+import ./board { Mark }
 import ./player { coach, drawn, fill_in, first_answer, open_restored }
+import ./samples { a, b, c, d, g, mark }
 
 with test_tabs
 
@@ -87,6 +89,44 @@ test "a damaged save gives an empty chart that can be played" {
   tab.reload()
   fill_in(tab, ".B..")
   expect drawn(tab) == ".B.. .... .... .... .... ...."
+}
+
+// Opens Breakfast tape 1 from a save that has these marks, and a record on tape 2 as well.
+fn open_saved(records: List<Mark>, notes: List<Mark>) -> BrowserTab {
+  text = `{"drafts":[{"tape":{},"board":{"records":RECORDS,"notes":NOTES}},`
+    + `{"tape":{"number":2},"board":{"records":[{"cell":{"week":0,"position":1},"song":2}]}}]}`
+  tab = open_tab("/")
+  tab.store(
+    :local,
+    "shelf",
+    text.replace("RECORDS", json.encode(records)).replace("NOTES", json.encode(notes)),
+  )
+  tab.reload()
+  tab
+}
+
+test "a saved mark that's outside its show is dropped, and the rest of the save is kept" {
+  stray = each(mark(g, 1, 1), mark(9, 1, 1), mark(a, 1, 5), mark(a, 1, 6))
+  tab = open_saved([mark(d, 0, 1), stray], [mark(b, 0, 2), stray])
+  expect drawn(tab) == "D... .... .... .... .... ...." and tab.texts(css(".note")) == ["B"]
+  expect tab.count(css(".broken, .lines path")) == 0
+  tab.click("Hint")
+  expect tab.is_visible("Reveal it")
+  tab.click("Next tape")
+  expect drawn(tab).starts_with("C...")
+}
+
+test "a mark that's saved twice counts once" {
+  tab = open_saved([mark(d, 0, 1), mark(d, 0, 1)], [mark(c, 0, 2), mark(c, 0, 2)])
+  expect drawn(tab).starts_with("D...") and tab.texts(css(".note")) == ["C"]
+  fill_in(tab, "D...")
+  expect tab.count(css(".placed")) == 0
+}
+
+test "a tape that's saved twice as restored counts once" {
+  tab = open_tab("/")
+  tab.store(:local, "shelf", `{"restored":[{"number":2},{"number":2}]}`)
+  expect tab.texts(css(".dial small")) == ["easy · 1 done", "medium", "hard"]
 }
 
 test "the game goes on when storage is full" {
