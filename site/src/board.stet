@@ -47,6 +47,8 @@ pub Board is Json
 pub fn Board.new() -> Board { Board {} }
 
 pub fn Board.showing(chart: Chart) -> Board {
+  claim result.shows(chart) and result.is_within(chart.shape)
+
   var board = Board()
   for cell in cells_of(chart.shape) {
     board.place(Mark { cell, song: chart.song_at(cell.week, cell.position) })
@@ -92,6 +94,8 @@ pub fn Board.position_of(self, song: Song, week: Week) -> Position? {
 pub fn Board.place(edit self, mark: Mark) {
   claim @song_at(mark.cell) == mark.song
   claim every record in old @records { @records.has(record) or are_rivals(record, mark) }
+  claim every record in @records { record == mark or (old @records).has(record) }
+  claim @notes == old @notes
 
   @records.retain(record => not are_rivals(record, mark))
   @records.push(mark)

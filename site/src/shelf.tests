@@ -1,3 +1,4 @@
+import json
 import test_tabs { BrowserTab, css, open_tab, wait }
 import ./board { Mark }
 import ./player { coach, drawn, fill_in, first_answer, open_restored }

@@ -1,0 +1,64 @@
+// What the player has done with each tape, as it's saved in the browser.
+import json { Json }
+import ./board { Board }
+import ./chart { Chart }
+import ./tapes { Show, Tape }
+
+data Draft { tape: Tape, board: Board }
+Draft is Json
+
+// `recent` has the tape that was last played in each show, with the latest at the end. The drafts
+// are private, since they may have been damaged, so board_for is the only way to a saved board.
+pub type Shelf {
+  pub readonly recent: List<Tape> = [],
+  drafts: List<Draft> = [],
+  restored: List<Tape> = [],
+}
+
+pub Shelf is Json
+
+pub fn Shelf.new() -> Shelf { Shelf {} }
+
+pub fn Shelf.restored_in(self, show: Show) -> Int {
+  Set.of(@restored.filter(tape => tape.show == show)).size
+}
+
+fn Shelf.draft_of(self, tape: Tape) -> Board? {
+  @drafts.first_where(draft => draft.tape == tape)?.board
+}
+
+pub fn Shelf.board_for(self, tape: Tape, answer: Chart) -> Board {
+  // Whatever was saved, every mark has a song on the tape and a square on its chart.
+  claim result.is_within(answer.shape)
+
+  if @draft_of(tape) is some(draft) { return draft.trimmed_to(answer.shape) }
+  if @restored.has(tape) { Board.showing(answer) } else { Board() }
+}
+
+// A finished board isn't stored, since it's the tape's answer. That keeps the shelf small.
+pub fn Shelf.keep(edit self, tape: Tape, board: Board, answer: Chart) {
+  // The player gets back what was kept.
+  claim if board.shows(answer) {
+    @board_for(tape, answer).shows(answer)
+  } else if board.is_within(answer.shape) {
+    @board_for(tape, answer) == board
+  }
+
+  // No other tape's work is touched, and only a finished board counts as restored.
+  claim every other: Tape {
+    other == tape or @draft_of(other) == (old self).draft_of(other)
+  }
+
+  claim every other: Tape {
+    @restored.has(other) == ((old @restored).has(other) or (other == tape and board.shows(answer)))
+  }
+
+  @recent.retain(recent => recent.show != tape.show)
+  @recent.push(tape)
+  @drafts.retain(draft => draft.tape != tape)
+  if not board.shows(answer) {
+    @drafts.push(Draft { tape, board })
+  } else if not @restored.has(tape) {
+    @restored.push(tape)
+  }
+}
