@@ -1,8 +1,8 @@
-// Makes a tape's puzzle. Nothing here has to be trusted, since Puzzle.of has the last word.
+// Makes a tape's puzzle. Puzzle.of has the last word on whether it has just one answer.
 import random { Rng }
 import ./chart { Chart }
 import ./clues { Clue }
-import ./host { fair_remarks }
+import ./host { fair_remarks, is_fair }
 import ./options { Options }
 import ./puzzle { Puzzle, lead_to, leave_only }
 import ./remarks { News, Remark }
@@ -65,6 +65,9 @@ const headlines: List<Topic> = [:climber, :rivalry, :peak, :swap, :streak]
 const always_said = headlines.size + 1
 
 pub fn make_puzzle(tape: Tape) -> Puzzle {
+  claim result.shape() == tape.show.shape()
+  claim every clue in result.clues { is_fair(clue.remark, result.answer) }
+
   var rng = random.new(tape.seed())
   loop {
     chart = invent_chart(tape.show.shape(), edit rng)
@@ -82,12 +85,27 @@ pub fn make_puzzle(tape: Tape) -> Puzzle {
 
 // Puts all of the remarks in the order that the host would think of them.
 fn running_order(remarks: [Remark], show: Show, edit rng: Rng) -> List<Remark> {
+  claim every remark in result { remarks.has(remark) }
+
   var piles = Topic.all.map(topic => remarks.filter(remark => topic_of(remark.news) == topic))
-  for edit pile in piles { rng.shuffle(edit pile) }
+  for edit pile in piles {
+    invariant every each_pile in piles {
+      every remark in each_pile { remarks.has(remark) }
+    }
+
+    rng.shuffle(edit pile)
+  }
+
   hat = Topic.all.flat_map(topic => List.filled(topic.weight(show), topic))
 
   var order = List<Remark>()
   while order.size < remarks.size {
+    invariant every pile in piles {
+      every remark in pile { remarks.has(remark) }
+    }
+
+    invariant every remark in order { remarks.has(remark) }
+
     topic = headlines.get(order.size) else hat[rng.below(hat.size)]
     if piles[Int(topic)].pop() is some(remark) { order.push(remark) }
   }
@@ -100,6 +118,8 @@ fn running_order(remarks: [Remark], show: Show, edit rng: Rng) -> List<Remark> {
 
 // Takes remarks until they settle the chart. They will, since every position has one to itself.
 fn say_enough(chart: Chart, remarks: [Remark]) -> List<Clue> {
+  claim every clue in result { remarks.has(clue.remark) }
+
   var clues = List<Clue>(), options = Options(chart.shape)
   for remark in remarks {
     clue = Clue(remark)
@@ -124,6 +144,8 @@ fn is_echo(remark: Remark, earlier: Remark) -> Bool {
 
 // Drops each clue that the rest can do without.
 fn without_spares(chart: Chart, take clues: List<Clue>) -> List<Clue> {
+  claim every clue in result { (old clues).has(clue) }
+
   for index in reverse always_said..clues.size {
     spare = clues.remove(index)
     if not lead_to(chart, clues) { clues.insert(index, spare) }

@@ -23,6 +23,8 @@ pub spec fn are_same(chart: Chart, other: Chart) -> Bool {
 
 // Returns none unless the clues are true, and lead to the answer with no guessing.
 pub fn Puzzle.of(answer: Chart, clues: [Clue]) -> Puzzle? {
+  claim if result is some(puzzle) { puzzle.answer == answer and puzzle.clues == clues }
+
   if not clues.all(clue => clue.remark.is_true_of(answer)) { return none }
   if not lead_to(answer, clues) { return none }
   Puzzle { answer, clues }

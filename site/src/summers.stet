@@ -6,6 +6,8 @@ import ./chart { Chart, Runs, Shape, Song, max_songs, off_chart, week_count }
 pub fn invent_chart(shape: Shape, edit rng: Rng) -> Chart {
   require 2 <= shape.positions <= shape.songs
 
+  claim result.shape == shape
+
   var waiting = List<Song>()
   for song in 0..shape.songs { waiting.push(song) }
   rng.shuffle(edit waiting)
