@@ -141,3 +141,59 @@ pub proof fn an_honor_is_never_tied(chart: Chart, song: Song, other: Song, week:
     not chart.lists(song, week - 1) and chart.place(song, week) < chart.place(other, week)
   }
 }
+
+// Without this, a chart that fits the host's words could be said to go against them.
+pub proof fn a_clear_winner_has_the_honor(chart: Chart, song: Song, week: LaterWeek) {
+  spec gain = places_gained(chart, song, week)
+
+  claim can_say(chart, song, :wins(week, :biggest_climber))
+    == (stays_on(chart, song, week) and gain > 0 and every other: Song {
+      if other != song and stays_on(chart, other, week) { places_gained(chart, other, week) < gain }
+    })
+
+  claim can_say(chart, song, :wins(week, :biggest_faller))
+    == (stays_on(chart, song, week) and gain < 0 and every other: Song {
+      if other != song and stays_on(chart, other, week) { places_gained(chart, other, week) > gain }
+    })
+
+  claim can_say(chart, song, :wins(week, :highest_entry))
+    == (is_new(chart, song, week) and every other: Song {
+      if is_new(chart, other, week) { chart.place(song, week) <= chart.place(other, week) }
+    })
+}
+
+spec fn stays_on(chart: Chart, song: Song, week: LaterWeek) -> Bool {
+  chart.lists(song, week - 1) and chart.lists(song, week)
+}
+
+spec fn is_new(chart: Chart, song: Song, week: LaterWeek) -> Bool {
+  not chart.lists(song, week - 1) and chart.lists(song, week)
+}
+
+pub proof fn dropping_out_is_not_falling(
+  chart: Chart,
+  song: Song,
+  week: LaterWeek,
+  distance: Distance,
+) {
+  require not chart.lists(song, week)
+
+  claim not can_say(chart, song, :falls(week))
+  claim not can_say(chart, song, :moves(week, distance))
+  claim not can_say(chart, song, :wins(week, :biggest_faller))
+}
+
+// A third straight week is never also a second or a fourth.
+pub proof fn a_streak_is_exact(
+  chart: Chart,
+  song: Song,
+  week: LaterWeek,
+  position: Position,
+  since: Week,
+) {
+  require since < week
+
+  claim can_say(chart, song, :stays(week, position, since)) == every held: Week {
+    if since - 1 <= held <= week { (chart.place(song, held) == position) == (held >= since) }
+  }
+}
