@@ -81,10 +81,18 @@ pub fn Board.trimmed_to(self, shape: Shape) -> Board {
 pub fn Board.is_empty(self) -> Bool { @records.is_empty() and @notes.is_empty() }
 
 pub fn Board.song_at(self, cell: Cell) -> Song? {
+  claim every song: Song { (result == song) == @records.has(Mark { cell, song }) }
+
   @records.first_where(record => record.cell == cell)?.song
 }
 
+pub spec fn Board.puts(self, song: Song, week: Week, position: Position) -> Bool {
+  @records.has(Mark { cell: Cell { week, position }, song })
+}
+
 pub fn Board.position_of(self, song: Song, week: Week) -> Position? {
+  claim every position: Position { (result == position) == @puts(song, week, position) }
+
   (try @records.first_where(
     record => record.song == song and record.cell.week == week
   )).cell.position
@@ -103,6 +111,12 @@ pub fn Board.place(edit self, mark: Mark) {
 
 // Takes away the cell's record, or its notes if it has no record.
 pub fn Board.erase(edit self, cell: Cell) {
+  spec had_record = old @song_at(cell) is not none
+  claim every mark: Mark {
+    @records.has(mark) == ((old @records).has(mark) and mark.cell != cell)
+      and @notes.has(mark) == ((old @notes).has(mark) and (had_record or mark.cell != cell))
+  }
+
   if @song_at(cell) is none { @notes.retain(note => note.cell != cell) }
   @records.retain(record => record.cell != cell)
 }
@@ -113,6 +127,11 @@ pub fn Board.has_room_for(self, note: Mark) -> Bool {
 }
 
 pub fn Board.toggle_note(edit self, mark: Mark) {
+  claim @records == old @records
+  claim every note: Mark {
+    (@notes.has(note) != (old @notes).has(note)) == (note == mark)
+  }
+
   if @notes.has(mark) { @notes.retain(note => note != mark) } else { @notes.push(mark) }
 }
 
@@ -139,6 +158,13 @@ fn are_rivals(mark: Mark, other: Mark) -> Bool {
 
 // A song is known to be off the chart only once the week is full without it.
 pub fn Board.known_place(self, shape: Shape, song: Song, week: Week) -> Place? {
+  claim every position: Position { (result == position) == @puts(song, week, position) }
+  claim every chart: Chart {
+    if chart.shape == shape and @agrees_with(chart) and result is some(place) {
+      chart.place(song, week) == place
+    }
+  }
+
   if @position_of(song, week) is some(position) { return position }
   if @is_week_full(shape, week) { off_chart } else { none }
 }
@@ -149,6 +175,22 @@ pub fn Board.is_week_full(self, shape: Shape, week: Week) -> Bool {
 
 // Whether this record brings back a song that has dropped out.
 pub fn Board.is_comeback(self, shape: Shape, record: Mark) -> Bool {
+  // It never blames a record on a board that could still be finished within the rules.
+  claim every chart: Chart {
+    if chart.shape == shape and @agrees_with(chart) and record.is_right(chart) { not result }
+  }
+
+  // It catches every song that was placed, and then left out of a full week.
+  claim every earlier in @records {
+    every week in earlier.cell.week..record.cell.week {
+      if earlier.song == record.song
+          and @is_week_full(shape, week)
+          and @position_of(record.song, week) is none {
+        result
+      }
+    }
+  }
+
   any week in 0..record.cell.week {
     @known_place(shape, record.song, week) == off_chart
       and any earlier in 0..week { @position_of(record.song, earlier) is not none }
@@ -202,4 +244,10 @@ pub fn Board.shows(self, chart: Chart) -> Bool {
 
   cells_of(chart.shape)
     .all(cell => @song_at(cell) is some(song) and Mark { cell, song }.is_right(chart))
+}
+
+pub proof fn a_winning_board_has_no_wrong_record(board: Board, chart: Chart) {
+  require board.is_within(chart.shape) and board.shows(chart)
+
+  claim board.agrees_with(chart)
 }

@@ -1,6 +1,6 @@
 // The lines that join a song's settled positions. They're drawn on a grid of 100 by 100 cells.
 import ./board { Board }
-import ./chart { LaterWeek, Place, Shape, Song, off_chart, week_count }
+import ./chart { Chart, LaterWeek, Place, Position, Shape, Song, off_chart, week_count }
 
 pub const cell_size = 100
 
@@ -8,9 +8,32 @@ pub const cell_size = 100
 pub data Move { song: Song, week: LaterWeek, from: Place, to: Place }
 
 pub fn moves_on(board: Board, shape: Shape) -> List<Move> {
+  // A line joins two squares just when the song has a record in each.
+  claim every song in 0..shape.songs { are_joined(board, song, week_count, result) }
+
+  claim every move in result {
+    (move.from == off_chart or board.puts(move.song, move.week - 1, move.from))
+      and (move.to == off_chart or board.puts(move.song, move.week, move.to))
+  }
+
+  // Even a tail is right, however the board is finished.
+  claim every chart: Chart {
+    every move in result {
+      if chart.shape == shape and board.agrees_with(chart) {
+        move.from == chart.place(move.song, move.week - 1)
+          and move.to == chart.place(move.song, move.week)
+      }
+    }
+  }
+
   var moves = List<Move>()
   for song in 0..shape.songs {
+    invariant every done in 0..song { are_joined(board, done, week_count, moves) }
+
     for week in 1..week_count {
+      invariant every done in 0..song { are_joined(board, done, week_count, moves) }
+      invariant are_joined(board, song, week, moves)
+
       from = board.known_place(shape, song, week - 1) else continue
       to = board.known_place(shape, song, week) else continue
       if min(from, to) < off_chart { moves.push(Move { song, week, from, to }) }
@@ -18,6 +41,15 @@ pub fn moves_on(board: Board, shape: Shape) -> List<Move> {
   }
 
   moves
+}
+
+// Whether the moves join each of the song's records to the next week's, in the first so many weeks.
+spec fn are_joined(board: Board, song: Song, weeks: Int, moves: [Move]) -> Bool {
+  every week: LaterWeek, from: Position, to: Position {
+    if week < weeks and board.puts(song, week - 1, from) and board.puts(song, week, to) {
+      moves.has(Move { song, week, from, to })
+    }
+  }
 }
 
 // Whether the song is entering or dropping out.
