@@ -18,13 +18,15 @@ spec fn makes_sense(news: News, song: Song, chart: Chart) -> Bool {
 spec fn is_as_it_sounds(remark: Remark, chart: Chart) -> Bool {
   song = remark.song
   match remark.news {
-    :wins(week, honor) => any other: Song {
+    :wins(week, honor) => any other in 0..chart.shape.songs {
       other != song and is_in_the_running(chart, other, week, honor)
     }
     :stays(_, position, since) => every earlier in 0..since {
       chart.place(song, earlier) != position
     }
-    :never_above(rival) => every week: Week { chart.place(song, week) >= chart.place(rival, week) }
+    :never_above(rival) => every week in 0..week_count {
+      chart.place(song, week) >= chart.place(rival, week)
+    }
     else => true
   }
 }
