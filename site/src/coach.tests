@@ -43,7 +43,18 @@ test "a hint goes when the record that it rested on is undone" {
   expect tab.count(css(".hinted")) == 0
 }
 
-test "hints finish the tape, and each says how many remarks it has highlighted" {
+test "a hint goes when a record is replaced, in this tab or another" {
+  (one, other) = (open_tab("/"), open_tab("/"))
+  fill_in(one, "D...")
+  wait(1s)
+  one.click("Hint")
+  expect one.is_visible("Reveal it")
+  if each(true, false) { fill_in(one, "A...") } else { fill_in(other, "A...") }
+  wait(1s)
+  expect drawn(one).starts_with("A...") and not one.is_visible("Reveal it")
+}
+
+test "hints finish the tape, and each names its square and counts its remarks" {
   tab = open_tab("/")
   var most_cited = 0
   for _ in 0..24 {
@@ -56,6 +67,9 @@ test "hints finish the tape, and each says how many remarks it has highlighted" 
       else => "the {cited} highlighted remarks"
     })
 
+    id = tab.attribute(css(".hinted"), "id") else panic("a hint marks a square")
+    [_, week, position] = id.split('-').list() else panic("a square's id has three parts")
+    expect coach(tab).ends_with(" number {position} in week {week}.")
     tab.click("Reveal it")
   }
 

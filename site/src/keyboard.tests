@@ -37,3 +37,9 @@ test "the grid keeps a tab stop when it shrinks" {
   tab.click(css("#breakfast"))
   expect tab.count(css(`.square[tabindex="0"]`)) == 1
 }
+
+test "P puts the pencil down again" {
+  tab = open_tab("/")
+  for key in ["p", "p"] { tab.press(key) }
+  expect tab.attribute("Place", "aria-pressed") == "true"
+}

@@ -54,6 +54,14 @@ test "an address that names no real tape resumes the last one" {
   expect tab.is_visible("Drivetime show, tape 42. Every word is true.")
 }
 
+test "it's the latest of several shows that's resumed" {
+  tab = open_tab("/?show=midnight&tape=3")
+  fill_in(tab, "A")
+  tab.click(css("#drivetime"))
+  fill_in(tab, "B")
+  expect open_tab("/").is_visible("Drivetime show, tape 1. Every word is true.")
+}
+
 test "two tabs share a chart, and neither undoes the other's work" {
   (one, other) = (open_tab("/"), open_tab("/"))
   fill_in(one, "A...")

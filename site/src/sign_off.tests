@@ -1,5 +1,5 @@
 import test_tabs { css, open_tab, wait }
-import ./player { drawn, fill_in, first_answer, square }
+import ./player { drawn, fill_in, first_answer, open_restored, square }
 import ./samples { chart_from }
 
 with test_tabs
@@ -13,6 +13,7 @@ test "a restored chart has the summer's standings, and leads to the next tape" {
   expect tab.texts(css("#sign-off li > :not(.bar)")).join(" ")
     == "Barefoot Radar 23 Deckchair Days 16 Echo Motel 14 Chlorine Kiss 3 Foam Party Blues 3 Arcade Angel 1"
   expect (tab.attribute(css(".song-3 .bar"), "style") else "").contains("69%")
+  expect tab.is_visible("A week at number one earns 4 points, and each place below it one less.")
   tab.click("Play another tape")
   expect tab.address() == "/?show=breakfast&tape=2" and not tab.is_visible("That's our summer!")
 }
@@ -45,4 +46,12 @@ test "the tune counts down each week, and stops at its end or when the chart is 
   expect tab.count(css(".sounding")) == 0
   tab.click("Undo")
   expect tab.is_visible("Hear the chart")
+}
+
+test "Stop ends the tune" {
+  tab = open_restored("breakfast", 1)
+  tab.click("Hear the chart")
+  tab.click("Stop")
+  wait(1s)
+  expect tab.count(css(".sounding")) == 0 and tab.is_visible("Hear the chart")
 }

@@ -1,7 +1,7 @@
-import test_tabs { css }
+import test_tabs { css, open_tab }
 import ./listener { understand }
 import ./maker { make_puzzle }
-import ./player { drawn, open_restored }
+import ./player { drawn, fill_in, open_restored }
 import ./remarks { Remark }
 import ./samples { chart_from }
 import ./tapes { Show, Tape }
@@ -29,4 +29,28 @@ test "the transcript's English has all of a tape's remarks, and is true of the c
   for remark in heard { expect remark.is_true_of(chart) }
   remarks = make_puzzle(tape).clues.map(clue => clue.remark)
   expect heard == remarks.sorted_by(remark => remark.week() else week_count)
+}
+
+test "a verdict has its own sign, and its own words for a screen reader" {
+  tab = open_tab("/")
+  fill_in(tab, ".... ...F ...F")
+  (tick, cross) = ("M20 6 9 17l-5-5", "M18 6 6 18M6 6l12 12")
+  expect tab.attribute(css(".kept .verdict path"), "d") == tick
+  expect tab.attribute(css(".broken .verdict path"), "d") == cross
+  expect tab.count(css(".verdict svg")) == 2
+  expect tab.attribute(css(".kept .verdict"), "aria-label") == "Fits your chart"
+  expect tab.attribute(css(".broken .verdict"), "aria-label") == "Doesn't fit your chart"
+  expect tab.count(css(`.verdict[aria-label="Not settled yet"]`)) == 12
+}
+
+test "only a week with no remarks is static" {
+  tab = open_tab("/?show=breakfast&tape=7")
+  expect tab.texts(css(".stamp, .static")).join(", ")
+    == "Week 1, Week 2, Week 3, Week 4, Week 5, [The rest is static.], Week 6, All summer"
+}
+
+test "the transcript ends with the host's rules" {
+  expect open_tab("/").texts(css(".transcript > footer")) == [
+    "A song that drops out never returns. A new entry isn't a climber. “Biggest” and “highest” are never ties.",
+  ]
 }
