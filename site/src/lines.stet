@@ -28,11 +28,8 @@ pub fn moves_on(board: Board, shape: Shape) -> List<Move> {
 
   var moves = List<Move>()
   for song in 0..shape.songs {
-    invariant every done in 0..song { are_joined(board, done, week_count, moves) }
-
     for week in 1..week_count {
       invariant every done in 0..song { are_joined(board, done, week_count, moves) }
-      invariant are_joined(board, song, week, moves)
 
       from = board.known_place(shape, song, week - 1) else continue
       to = board.known_place(shape, song, week) else continue

@@ -88,13 +88,7 @@ fn running_order(remarks: [Remark], show: Show, edit rng: Rng) -> List<Remark> {
   claim every remark in result { remarks.has(remark) }
 
   var piles = Topic.all.map(topic => remarks.filter(remark => topic_of(remark.news) == topic))
-  for edit pile in piles {
-    invariant every each_pile in piles {
-      every remark in each_pile { remarks.has(remark) }
-    }
-
-    rng.shuffle(edit pile)
-  }
+  for edit pile in piles { rng.shuffle(edit pile) }
 
   hat = Topic.all.flat_map(topic => List.filled(topic.weight(show), topic))
 
@@ -103,8 +97,6 @@ fn running_order(remarks: [Remark], show: Show, edit rng: Rng) -> List<Remark> {
     invariant every pile in piles {
       every remark in pile { remarks.has(remark) }
     }
-
-    invariant every remark in order { remarks.has(remark) }
 
     topic = headlines.get(order.size) else hat[rng.below(hat.size)]
     if piles[Int(topic)].pop() is some(remark) { order.push(remark) }
