@@ -26,26 +26,39 @@ Where SPEC.md is silent, the page decides:
 - "Never above" compares two songs in the weeks when both are on the chart.
 - The host avoids remarks that are true but could mislead. A biggest climber always has a runner-up, a streak is the song's first spell at that position, and a song that's "never above" its rival never charted without it.
 - The player's own chart may bring a song back, since that's a mistake to learn from. It's marked in red, and can't win.
+- If a damaged save has a record or a note for a song or a position from a larger show, that mark is dropped and the rest is kept. A save that can't be read at all is set aside whole, and the player starts afresh.
 
 ## What's proved
 
-- Every chart that the game makes has one song per position, and no song that returns.
-- Every remark on a tape is true of its chart, and no other chart that keeps the rules makes them all true. Each tape is checked as it's made, by a solver that's proved never to cross out a chart that fits. That making a tape always succeeds is only tested.
-- A week's biggest climber, biggest faller or highest new entry is never tied, and a new entry is never said to climb. The sign-off's biggest hit is never tied on points.
-- The player's chart never has two songs in a square, or one song twice in a week.
-- A ticked remark is true, and a crossed one is false, however the chart is finished within the rules. That remarks do get their ticks and crosses is only tested.
-- A chart wins only if every square is right, and one that keeps the rules and fits every remark always wins.
-- A hint reports a wrong record whenever there is one, and never blames a right one. A song that it reveals is right, and follows from the player's records and the remarks that it cites. That there's always a hint to give is only tested.
+- **Charts.** Every chart that the game makes is its show's size, with one song per position, and no song that returns.
+- **One answer.** Every remark on a tape is true of its chart, and no other chart that keeps the rules makes them all true. The solver never crosses out a chart that fits.
+- **The host's terms.** A song is a week's biggest climber, biggest faller or highest new entry just when it beats all the others, so never in a tie. A new entry is never said to climb, or a song that drops out to fall, and a streak's length is exact.
+- **Fair remarks.** A tape's remarks name only its own songs, and none misleads in the three ways above.
+- **The player's chart** never has two songs in a square, or one song twice in a week. Placing, erasing and pencilling change only the marks that they should, and a note shows just while there's room for it.
+- **Ticks.** A ticked remark is true, and a crossed one is false, however the chart is finished within the rules. That remarks do get their ticks and crosses is only tested.
+- **Lines** join two squares in neighboring weeks just when a song has a record in each. A tail, for entering or dropping out, is right however the chart is finished within the rules. That tails do appear is only tested.
+- **A song that returns** after a full week without it is always found, and none is blamed on a chart that could still be finished within the rules.
+- **Winning.** A chart wins only if every square is right, and one that keeps the rules and fits every remark always wins.
+- **Hints.** A hint reports a wrong record whenever there is one, and never blames a right one. Any other hint points to an empty square, and cites only remarks on the tape. The song that it reveals is right, follows from those remarks and the player's records, and displaces none of them. That there's always a hint to give is only tested.
+- **The sign-off** lists each song once, with the points that it earned on the chart, from most to fewest. A song is the biggest hit just when it earned more than every other.
+- **Saves.** Whatever was saved, the board that's loaded has only its tape's songs and squares. An unfinished board comes back as it was, and a finished one comes back finished. Saving one tape changes no other, and only a finished board marks a tape as restored. The trip through JSON and the browser's storage is only tested.
 
-These proofs are about remarks as remarks.stet defines them, and not about their English or what's drawn.
+These proofs are about values, and about remarks as remarks.stet defines them. They stop short of the English, of what's drawn, and of game.stet and shelf.stet, which hand the rules the current tape and board.
+
+## What's checked as it runs
+
+- Each tape's chart and remarks are checked on every call that makes it, and the page panics if they break the rules or leave two answers. The first two proofs rest on that check, so they don't say that making a tape succeeds. That's tested for every tape.
+- A save is checked as it's read, for numbers that no show has and for records that clash.
 
 ## What's only tested
 
-The host's wording, the filter for misleading remarks, the lines, pencil notes, the red mark on a song that returns, the points, undo, saving, the keys, dragging and the layout. test/every_tape.sh makes all 2,997 tapes, and finishes each by hints alone. The order of the closing tune is tested, but its sound isn't.
+- **Every tape.** test/every_tape.sh makes all 2,997, holds their singles, charts and remarks to a fingerprint, and finishes each by hints alone. It runs native code, and page tests check a few links of each show in the page's JavaScript. Hints are also tried on random part-filled boards.
+- **The host's English.** listener.tests reads a line back into a remark, with no code from the wording. Every way of saying every remark has to come back as that remark, so a new or changed line fails until the listener is taught it. Nine tapes' transcripts are read from the page in the same way. Whether the listener has the English right is a matter for a reader, and so is whether the small talk says nothing about the chart.
+- **The page.** The glossary, the coach's words, the drawing, undo, dropping a stale hint, two tabs at once, the keys, dragging and the layout are tested by example. The order of the closing tune is tested, but its sound isn't.
 
 ## The code
 
-It's all in site/src.
+It's all in site/src, but for the program in checks/ that test/every_tape.sh builds.
 
 | Files | What they have |
 |-|-|
@@ -54,7 +67,7 @@ It's all in site/src.
 | tapes, summers, host, maker | Making a puzzle from a tape's number |
 | singles, wording | Titles, and the host's words |
 | board, hints, lines, standings | The player's chart, and what follows from it |
-| shelf, game, keyboard, countdown | State and saving |
+| progress, shelf, game, keyboard, countdown | State and saving |
 | app, masthead, crate, grid, toolbar, coach, transcript, sign_off, help, artwork | The views |
 
 Saved games and links name a puzzle only by its show and number. So a change to how puzzles are made, even to the solver's strength, spoils them. test/every_tape.sh pins every tape's singles, chart and remarks.
