@@ -125,6 +125,35 @@ test "a saved mark that's outside its show is dropped, and the rest of the save 
   expect drawn(tab).starts_with("C...")
 }
 
+test "a record that can't be read costs no other tape its work" {
+  tab = open_tab("/")
+  tab.store(
+    :local,
+    "shelf",
+    `{"restored":[{"number":5}],"drafts":[`
+      + `{"tape":{},"board":{"records":[{"cell":{"week":0,"position":1},"song":3}]}},`
+      + `{"tape":{"number":2},"board":{"records":[{"cell":{"week":9,"position":1},"song":0}]}}]}`,
+  )
+  tab.reload()
+  expect drawn(tab).starts_with("D...") and tab.is_visible("easy · 1 done")
+}
+
+test "of two saved records that clash, the first that's within its show is kept" {
+  tab = open_saved(
+    each(
+      [mark(d, 0, 1), mark(a, 0, 1)],
+      [mark(d, 0, 1), mark(d, 0, 2)],
+      [mark(g, 0, 1), mark(d, 0, 1)],
+      [mark(d, 0, 6), mark(d, 0, 1)],
+    ),
+    [mark(b, 0, 2), mark(b, 0, 2)],
+  )
+
+  expect drawn(tab) == "D... .... .... .... .... ...." and tab.texts(css(".note")) == ["B"]
+  tab.click("Next tape")
+  expect drawn(tab).starts_with("C...")
+}
+
 test "a mark that's saved twice counts once" {
   tab = open_saved([mark(d, 0, 1), mark(d, 0, 1)], [mark(c, 0, 2), mark(c, 0, 2)])
   expect drawn(tab).starts_with("D...") and tab.texts(css(".note")) == ["C"]
