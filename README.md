@@ -26,7 +26,7 @@ Where SPEC.md is silent, the page decides:
 - "Never above" compares two songs in the weeks when both are on the chart.
 - The host avoids remarks that are true but could mislead. A biggest climber always has a runner-up, a streak is the song's first spell at that position, and a song that's "never above" its rival never charted without it.
 - The player's own chart may bring a song back, since that's a mistake to learn from. It's marked in red, and can't win.
-- If a damaged save has a record or a note for a song or a position from a larger show, that mark is dropped and the rest is kept. A save that can't be read at all is set aside whole, and the player starts afresh.
+- A damaged save loses just what's damaged: a mark or a tape that can't be read, a mark that's outside its show, or a record that clashes with an earlier one. A save that isn't a JSON object at all is set aside whole, and the player starts afresh.
 
 ## What's proved
 
@@ -41,7 +41,7 @@ Where SPEC.md is silent, the page decides:
 - **Winning.** A chart wins only if every square is right, and one that keeps the rules and fits every remark always wins.
 - **Hints.** A hint reports a wrong record whenever there is one, and never blames a right one. Any other hint points to an empty square, and cites only remarks on the tape. The song that it reveals is right, follows from those remarks and the player's records, and displaces none of them. That there's always a hint to give is only tested.
 - **The sign-off** lists each song once, with the points that it earned on the chart, from most to fewest. A song is the biggest hit just when it earned more than every other.
-- **Saves.** Whatever was saved, the board that's loaded has only its tape's songs and squares. An unfinished board comes back as it was, and a finished one comes back finished. Saving one tape changes no other, and only a finished board marks a tape as restored. The trip through JSON and the browser's storage is only tested.
+- **Saves.** Whatever was saved, the board that's loaded has only its tape's songs and squares. An unfinished board comes back as it was, and a finished one comes back finished. Saving one tape changes no other, and only a finished board marks a tape as restored. The trip through JSON and the browser's storage is only tested, and so is what's rescued from a damaged save.
 
 These proofs are about values, and about remarks as remarks.stet defines them. They stop short of the English, of what's drawn, and of game.stet and shelf.stet, which hand the rules the current tape and board.
 

@@ -1,6 +1,6 @@
 // What the player has done with each tape, as it's saved in the browser.
 import json { Json }
-import ./board { Board }
+import ./board { Board, Mark }
 import ./chart { Chart }
 import ./tapes { Show, Tape }
 
@@ -18,6 +18,35 @@ pub type Shelf {
 pub Shelf is Json
 
 pub fn Shelf.new() -> Shelf { Shelf {} }
+
+// Leaves out just the entries that are damaged. Returns none if the text isn't a JSON object.
+pub fn Shelf.read(text: Str) -> Shelf? {
+  if json.try_decode<Shelf>(text) is some(intact) { return intact }
+
+  save = try json.parse_object(text)
+  Shelf {
+    recent: readable<Tape>(save.at("recent")),
+    drafts: items_of(save.at("drafts")).filter_map(draft => salvage_draft(draft)),
+    restored: readable<Tape>(save.at("restored")),
+  }
+}
+
+fn salvage_draft(draft: json.Node) -> Draft? {
+  tape = try json.try_decode<Tape>(draft.at("tape").json())
+  var board = Board()
+  for record in readable<Mark>(draft.at("board").at("records")) {
+    if record.is_within(tape.show.shape()) and board.has_room_for(record) { board.place(record) }
+  }
+
+  for note in Set.of(readable<Mark>(draft.at("board").at("notes"))) { board.toggle_note(note) }
+  Draft { tape, board }
+}
+
+fn readable<T: Json + Owned>(list: json.Node) -> List<T> {
+  items_of(list).filter_map(item => json.try_decode<T>(item.json()))
+}
+
+fn items_of(list: json.Node) -> json.Items { list.as_list() else json.no_items }
 
 pub fn Shelf.restored_in(self, show: Show) -> Int {
   Set.of(@restored.filter(tape => tape.show == show)).size

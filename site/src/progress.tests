@@ -6,7 +6,7 @@ with test_tabs
 // The parts of a save that a player could lose. Each has a 1 in it, for a Damage to spoil.
 table Entry     | saved_as: Str {
   recent_tape   | `{"show":"drivetime","number":17}`
-  other_draft   | `{"tape":{"number":12},"board":{"notes":[{"cell":{"week":0,"position":2},"song":0}]}}`
+  other_draft   | `{"tape":{"number":1},"board":{"notes":[{"cell":{"week":0,"position":2},"song":0}]}}`
   first_record  | `{"cell":{"week":0,"position":1},"song":3}`
   second_record | `{"cell":{"week":0,"position":2},"song":1}`
   pencil_note   | `{"cell":{"week":1,"position":3},"song":2}`
@@ -14,7 +14,7 @@ table Entry     | saved_as: Str {
 }
 
 const whole_save: Text = `{"recent":[recent_tape],"restored":[restored_tape],"drafts":[other_draft,`
-  + `{"tape":{},"board":{"records":[first_record,second_record],"notes":[pencil_note]}}]}`
+  + `{"tape":{"number":2},"board":{"records":[first_record,second_record],"notes":[pencil_note]}}]}`
 
 type Damage = too_large | negative | fraction | null | quoted | nested
 
@@ -29,15 +29,20 @@ fn damaged(text: Str, damage: Damage?) -> Text {
   }
 }
 
+// Looks for an entry, in a tab that's on Breakfast tape 2.
 fn is_shown(tab: BrowserTab, entry: Entry) -> Bool {
-  tab.visit("/?show=breakfast&tape={if entry == :other_draft { 12 } else { 1 }}")
   match entry {
     :recent_tape => tab.attribute(css("#drivetime"), "href") == "?show=drivetime&tape=17"
-    :other_draft => tab.texts(css("#cell-1-2 .note")) == ["A"]
-    :first_record => drawn(tab)[0] == 'D'
-    :second_record => drawn(tab)[1] == 'B'
+    :first_record => tab.texts(css("#cell-1-1 .record text")) == ["D"]
+    :second_record => tab.texts(css("#cell-1-2 .record text")) == ["B"]
     :pencil_note => tab.texts(css("#cell-2-3 .note")) == ["C"]
     :restored_tape => tab.texts(css("#midnight small")) == ["hard · 1 done"]
+    :other_draft => {
+      tab.click("Previous tape")
+      notes = tab.texts(css("#cell-1-2 .note"))
+      tab.back()
+      notes == ["A"]
+    }
   }
 }
 
@@ -48,8 +53,33 @@ test "a save loses just the entries that are damaged" (damages: [Damage?; 6]) {
     save = save.replace(entry.name, damaged(entry.saved_as, damages[Int(entry)]))
   }
 
-  tab = open_tab("/?show=breakfast&tape=2")
+  tab = open_tab("/?show=breakfast&tape=3")
   tab.store(:local, "shelf", save)
   fill_in(tab, "A...")
+  tab.click("Previous tape")
   for entry in Entry.all { expect is_shown(tab, entry) == (damages[Int(entry)] is none) }
+}
+
+test "a list or a draft of the wrong shape loses nothing else" {
+  spoiled = each(
+    `"recent":7`,
+    `"drafts":{}`,
+    `"drafts":[{"board":{}}]`,
+    `"drafts":[{"tape":{},"board":7}]`,
+    `"drafts":[{"tape":{"show":"teatime"},"board":{}}]`,
+  )
+
+  expect Shelf.read(`{"restored":[{"number":5}],` + spoiled + `}`)?.restored_in(:breakfast) == 1
+}
+
+test "a copy of a damaged save is kept when the next move replaces it" {
+  (save, copy_key) = each(
+    (`{"restored":[{"number":5},{"show":"teatime"}]}`, "shelf.replaced"),
+    (`{"restored":[{"numb`, "shelf.unread"),
+  )
+
+  tab = open_tab("/")
+  tab.store(:local, "shelf", save)
+  fill_in(tab, "AB..")
+  expect drawn(tab).starts_with("AB..") and tab.stored(:local, copy_key) == save
 }
