@@ -74,6 +74,19 @@ test "two tabs share a chart, and neither undoes the other's work" {
   expect drawn(one).starts_with("AB..")
 }
 
+test "starting over can still be undone after a move on another tape in another tab" {
+  (one, other) = (open_tab("/?show=breakfast"), open_tab("/?show=drivetime"))
+  fill_in(one, "AB..")
+  one.click("Start over")
+  one.click("Clear the chart")
+  wait(1s)
+  fill_in(other, "C")
+  wait(1s)
+  expect one.is_enabled("Undo")
+  one.click("Undo")
+  expect drawn(one).starts_with("AB..")
+}
+
 test "a restored tape is counted once, and can be played again" {
   tab = open_tab("/")
   fill_in(tab, first_answer)
