@@ -26,6 +26,7 @@ Where SPEC.md is silent, the page decides:
 - "Never above" compares two songs in the weeks when both are on the chart.
 - The host avoids remarks that are true but could mislead. A biggest climber always has a runner-up, a streak is the song's first spell at that position, and a song that's "never above" its rival never charted without it.
 - The player's own chart may bring a song back, since that's a mistake to learn from. It's marked in red, and can't win.
+- Undo goes back to when the tab came to this tape, or to when another tab last changed this tape's chart.
 - A damaged save loses just what's damaged: a mark or a tape that can't be read, a mark that's outside its show, or a record that clashes with an earlier one. A save that isn't a JSON object at all is set aside whole, and the player starts afresh.
 
 ## What's proved
@@ -54,7 +55,8 @@ These proofs are about values, and about remarks as remarks.stet defines them. T
 
 - **Every tape.** test/every_tape.sh makes all 2,997, holds their singles, charts and remarks to a fingerprint, and finishes each by hints alone. It runs native code, and page tests check a few links of each show in the page's JavaScript. Hints are also tried on random part-filled boards.
 - **The host's English.** listener.tests reads a line back into a remark, with no code from the wording. Every way of saying every remark has to come back as that remark, so a new or changed line fails until the listener is taught it. Nine tapes' transcripts are read from the page in the same way. Whether the listener has the English right is a matter for a reader, and so is whether the small talk says nothing about the chart.
-- **The page.** The glossary, the coach's words, the drawing, undo, dropping a stale hint, two tabs at once, the keys, dragging and the layout are tested by example. The order of the closing tune is tested, but its sound isn't.
+- **Two tabs.** Their charts, undo, redo and hints are compared with a model, over random steps.
+- **The page.** The glossary, the coach's words, the drawing, the keys, dragging and the layout are tested by example. The order of the closing tune is tested, but its sound isn't.
 
 ## The code
 

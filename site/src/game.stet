@@ -7,6 +7,7 @@ import ./hints { Hint, find_hint }
 import ./maker { make_puzzle }
 import ./shelf
 import ./singles { singles_on }
+import ./tapes { Tape }
 
 pub type Tool = pen | pencil | eraser
 
@@ -16,6 +17,9 @@ var is_dragging = false
 pub var tool = Tool.pen
 pub var hint: Hint? = none
 pub var history = undo.History<Board>.new()
+
+// The tape and the chart that the history, the hint and the notice are about.
+var last_seen: (Tape, Board)? = none
 
 // Why the player's last try did nothing.
 pub var notice: Text? = none
@@ -39,8 +43,10 @@ task change_tape {
 
 // Undo mustn't bring back another tape's chart, or take back what was done in another tab.
 task forget_moves {
-  restart on @tape, shelf.saves_by_other_tabs
+  restart on @tape, @board
 
+  if @last_seen == (@tape, @board) { return }
+  @last_seen = (@tape, @board)
   @history.clear()
   @hint = none
   @notice = none
@@ -146,6 +152,7 @@ fn replace_board(alter: fn(edit Board)) {
   // A hint stays up while the player thinks it through in pencil.
   if altered.records != @board.records { @hint = none }
   shelf.save(altered, @puzzle.answer)
+  @last_seen = (@tape, @board)
   if @is_solved { @held = none }
   @notice = none
 }

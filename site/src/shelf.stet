@@ -6,14 +6,7 @@ import ./chart { Chart }
 import ./progress { Shelf }
 import ./tapes { Show, Tape }
 
-pub var saves_by_other_tabs = 0
-
-live saved = storage.slot(
-  "shelf",
-  Shelf(),
-  from_text: Shelf.read,
-  on.outside_change: @saves_by_other_tabs += 1,
-)
+live saved = storage.slot("shelf", Shelf(), from_text: Shelf.read)
 
 // This is read just once, so that playing in another tab doesn't change the tape in this one.
 var resumed = @saved.value.recent.last() else Tape {}

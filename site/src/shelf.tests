@@ -184,7 +184,7 @@ test "the game goes on when storage is full" {
   tab = open_tab("/")
   tab.set_storage_full(true)
   fill_in(tab, "AB..")
-  expect drawn(tab).starts_with("AB..")
+  expect drawn(tab).starts_with("AB..") and tab.is_enabled("Undo")
 }
 
 test "the tape before the first is the last" {
