@@ -43,3 +43,13 @@ test "P puts the pencil down again" {
   for key in ["p", "p"] { tab.press(key) }
   expect tab.attribute("Place", "aria-pressed") == "true"
 }
+
+test "a long press of Backspace lifts a record, and leaves the notes that were under it" {
+  tab = open_tab("/")
+  tab.focus(square(1, 1))
+  for key in ["shift+a", "shift+b", "b"] { tab.press(key) }
+  tab.key_down("backspace")
+  tab.key_repeat("backspace")
+  tab.key_up("backspace")
+  expect tab.texts(css(".note")) == ["A", "B"]
+}
