@@ -53,3 +53,33 @@ test "a long press of Backspace lifts a record, and leaves the notes that were u
   tab.key_up("backspace")
   expect tab.texts(css(".note")) == ["A", "B"]
 }
+
+// What the page shows after a key is held on a square that has a record over a note.
+fn screen_after_holding(key: Str, repeats: Int) -> Text {
+  tab = open_tab("/", browser: "with {repeats} repeats")
+  tab.focus(square(1, 1))
+  for setup in ["shift+a", "b"] { tab.press(setup) }
+  tab.key_down(key)
+  for _ in 0..repeats { tab.key_repeat(key) }
+  tab.key_up(key)
+  tab.screen()
+}
+
+test "a key that's held down counts once" {
+  shortcut_keys = commands.map(command => command.keys).filter(keys => not keys.starts_with("mod+"))
+  keys = "{shortcut_keys.join(" ")} a b c d e f backspace delete enter space escape"
+  key = each(keys.words().list())
+  expect screen_after_holding(key, 1) == screen_after_holding(key, 0)
+}
+
+test "the arrows and Undo do repeat" {
+  tab = open_tab("/")
+  tab.focus(square(1, 1))
+  for key in "a down b down c".words() { tab.press(key) }
+  for key in ["right", "ctrl", "z"] {
+    tab.key_down(key)
+    tab.key_repeat(key)
+  }
+
+  expect tab.is_focused(square(3, 3)) and drawn(tab).starts_with("A...")
+}
