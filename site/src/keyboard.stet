@@ -17,6 +17,7 @@ pub const commands: List<shortcuts.Command<Command>> = [
 var listener = shortcuts.Listener()
 
 pub fn press_anywhere(event: KeyEvent) {
+  if is_unwanted_repeat(event) { return }
   if song_typed(event) is some(song) { return game.pick_up(song) }
   match @listener.press(event, commands) {
     some(:pencil) => game.choose(if game.tool == :pencil { :pen } else { :pencil })
@@ -28,7 +29,7 @@ pub fn press_anywhere(event: KeyEvent) {
 }
 
 pub fn press_in(cell: Cell, event: KeyEvent) {
-  if has_modifier(event) { return }
+  if has_modifier(event) or is_unwanted_repeat(event) { return }
   match event.key {
     "ArrowLeft" => focus_square(cell.week - 1, cell.position)
     "ArrowRight" => focus_square(cell.week + 1, cell.position)
@@ -56,9 +57,14 @@ fn focus_square(week: Int, position: Int) {
 
 fn has_modifier(event: KeyEvent) -> Bool { event.ctrl or event.meta or event.alt }
 
-// A key that's held down counts once, or its record would flicker on and off.
+// A key that's held down counts once, since a second press undoes the first, or clears more. Only
+// the arrows, Undo and Redo go on.
+fn is_unwanted_repeat(event: KeyEvent) -> Bool {
+  event.repeat and not event.key.starts_with("Arrow") and not has_modifier(event)
+}
+
 fn song_typed(event: KeyEvent) -> Song? {
-  if has_modifier(event) or event.repeat { return none }
+  if has_modifier(event) { return none }
   for song in 0..game.shape.songs {
     if event.key.equals_no_case_ascii(letter_of(song)) { return song }
   }
