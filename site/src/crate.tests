@@ -1,4 +1,4 @@
-import test_tabs { css, open_tab }
+import test_tabs { BrowserTab, css, open_tab }
 import ./player { drawn, open_restored, square }
 
 with test_tabs
@@ -31,5 +31,40 @@ test "dropping a record on its own pencil note leaves the note" {
 test "on a restored chart, a letter picks up its own record, and not the square's" {
   tab = open_restored("breakfast", 1)
   tab.press_in(square(1, 1), "a")
-  expect tab.texts(css(`.crate [aria-pressed="true"] b`)) == ["Arcade Angel"]
+  expect in_hand(tab) == ["Arcade Angel"]
+}
+
+// Events stand in for the drag, since a real one needs Chromium, which is slow.
+fn drop(tab: BrowserTab, title: Str, target: Str) {
+  tab.fire_event("Pick up {title}", "dragstart")
+  tab.fire_event(target, "drop")
+  tab.fire_event("Pick up {title}", "dragend")
+}
+
+fn in_hand(tab: BrowserTab) -> List<Text> { tab.texts(css(`.crate [aria-pressed="true"] b`)) }
+
+test "a dropped record is on its square and in hand, whatever the tool and whatever was there" {
+  tab = open_tab("/")
+  (tool, typed) = (each("Place", "Pencil", "Erase"), each("", "a", "b", "shift+a", "shift+b"))
+  for key in typed.words() { tab.press_in(square(1, 1), key) }
+  tab.click(tool)
+  drop(tab, "Arcade Angel", square(1, 1))
+  is_refused = tool == "Pencil" and typed == "b"
+  expect tab.name_of(square(1, 1)).contains("Arcade Angel") != is_refused
+  expect in_hand(tab) == ["Arcade Angel"]
+}
+
+test "any record that's typed or dropped on a restored chart is picked up, and changes nothing" {
+  tab = open_restored("breakfast", 1)
+  way = each("letter", "capital", "drop")
+  for title in tab.texts(css(".crate b")) {
+    letter = title.first_bytes(1).lower_ascii()
+    match way {
+      "letter" => tab.press_in(square(1, 1), letter)
+      "capital" => tab.press_in(square(1, 1), "shift+{letter}")
+      else => drop(tab, title, square(1, 1))
+    }
+
+    expect in_hand(tab) == [title] and tab.is_visible("The chart is restored!")
+  }
 }
