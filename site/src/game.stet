@@ -73,7 +73,10 @@ pub fn end_drag() { @is_dragging = false }
 
 // A file or some text can be dropped too, and that mustn't place the record that's in hand.
 pub fn drop_on(cell: Cell) {
-  if @is_dragging and @board.song_at(cell) != @held { use(@tool, cell) }
+  song = @held else return
+  is_there_already =
+    @board.song_at(cell) == song or (@tool == :pencil and @board.notes_at(cell).has(song))
+  if @is_dragging and not is_there_already { use(@tool, cell) }
 }
 
 pub fn choose(tool: Tool) {
@@ -81,18 +84,24 @@ pub fn choose(tool: Tool) {
   @notice = none
 }
 
-// Uses a tool on a cell. An empty hand picks up the cell's record instead.
-pub fn use(tool: Tool, cell: Cell) {
+// With an empty hand, or on a restored chart, a click picks up the cell's record.
+pub fn click(tool: Tool, cell: Cell) {
   if @is_solved or (@held is none and tool != :eraser) {
     if @board.song_at(cell) is some(song) { return toggle_held(song) }
     @notice = "Pick up a record first, from the row above the chart."
     return
   }
 
+  use(tool, cell)
+}
+
+pub fn use(tool: Tool, cell: Cell) {
+  if @is_solved { return }
   match (tool, @held) {
     (:pen, some(song)) => toggle_record(Mark { cell, song })
     (:pencil, some(song)) => toggle_note(Mark { cell, song })
-    else => change(it => it.erase(cell))
+    (:eraser, _) => change(it => it.erase(cell))
+    (_, none) => panic("the pen and the pencil need a record in hand")
   }
 }
 

@@ -67,10 +67,10 @@ view Square(cell: Cell, edit tab_stop: Cell) {
     tabindex={if @tab_stop == cell { 0 } else { -1 }}
     on.focus={@tab_stop = cell}
     on.keydown={keyboard.press_in(cell, event)}
-    on.click={game.use(game.tool, cell)}
+    on.click={game.click(game.tool, cell)}
     on.dragover.prevent={}
     on.drop.prevent={game.drop_on(cell)}
-    on.contextmenu.prevent={game.use(:pencil, cell)}
+    on.contextmenu.prevent={game.click(:pencil, cell)}
   >
     if @song is some(song) {
       <span key={song} class="placed song-{song}" class.held={game.held == song}>
