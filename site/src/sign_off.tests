@@ -55,3 +55,16 @@ test "Stop ends the tune" {
   wait(1s)
   expect tab.count(css(".sounding")) == 0 and tab.is_visible("Hear the chart")
 }
+
+test "in a narrow window, Shift+Tab doesn't leave the focus hidden behind the chart" {
+  tab = open_restored("midnight", 12)
+  tab.resize(800, 700)
+  tab.focus("Hear the chart")
+  for _ in 0..8 { tab.press("down") }
+  wait(1s)
+  tab.press("shift+tab")
+  wait(1s)
+  desk = tab.bounding_box(css(".desk"))
+  expect tab.is_focused("Play another tape")
+  expect tab.bounding_box("Play another tape").y >= desk.y + desk.height
+}
