@@ -1,5 +1,5 @@
 import test_tabs { css, open_tab, wait }
-import ./player { coach, drawn, fill_in, pick_up, square }
+import ./player { coach, drawn, fill_in, open_restored, pick_up, square }
 
 with test_tabs
 
@@ -109,6 +109,26 @@ test "the largest chart fits a small phone, and a hint's remark isn't hidden beh
   desk = tab.bounding_box(css(".desk"))
   remark = tab.bounding_box(css(".cited"))
   expect desk.y + desk.height <= remark.y and remark.y + remark.height <= 660.0
+}
+
+test "Tab brings each of the transcript's controls out from behind the chart" {
+  set_time_limit(120s)
+  tab = open_restored("midnight", 12)
+  (width, height) = each((340, 660), (890, 700))
+  tab.resize(width, height)
+  controls = tab.count(css(`.pages :is(a, button, input, select):not([tabindex="-1"])`))
+  for stop in 1..=controls {
+    for distance in 0..=900 by 150 {
+      tab.focus(css(".pages"))
+      for _ in 1..stop { tab.press("tab") }
+      tab.scroll_by(css(".coach"), 0.0, -5000.0)
+      tab.scroll_by(css(".coach"), 0.0, F64(distance))
+      tab.press("tab")
+      wait(1s)
+      (desk, focused) = (tab.bounding_box(css(".desk")), tab.bounding_box(css(".pages :focus")))
+      expect desk.y + desk.height <= focused.y < F64(height)
+    }
+  }
 }
 
 test "a line is centered between its two squares" {
