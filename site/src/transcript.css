@@ -89,7 +89,7 @@ li p { margin: 0 }
   .pages { padding-inline: 0.3rem }
 }
 
-/* A remark that's scrolled to has to clear the chart, which sticks to the top of a phone. */
+/* Whatever is scrolled or tabbed to has to clear the chart, which sticks to the top of a phone. */
 @media (max-width: 56rem) and (min-height: 40rem) {
-  .remark { scroll-margin: 26.5rem 0 1rem }
+  .remark, .pages :global(:is(a, button)) { scroll-margin: 26.5rem 0 1rem }
 }
