@@ -35,14 +35,14 @@ Where SPEC.md is silent, the page decides:
 - **One answer.** Every remark on a tape is true of its chart, and no other chart that keeps the rules makes them all true. The solver never crosses out a chart that fits.
 - **The host's terms.** A song is a week's biggest climber, biggest faller or highest new entry just when it beats all the others, so never in a tie. A new entry is never said to climb, or a song that drops out to fall, and a streak's length is exact.
 - **Fair remarks.** A tape's remarks name only its own songs, and none misleads in the three ways above.
-- **The player's chart** never has two songs in a square, or one song twice in a week. Placing, erasing and pencilling change only the marks that they should, and a note shows just while there's room for it.
+- **The player's chart** never has two songs in a square, or one song twice in a week. Placing, erasing and pencilling change only the marks that they should, and a note shows just while its square is empty and its song has no position that week.
 - **Ticks.** A ticked remark is true, and a crossed one is false, however the chart is finished within the rules. That remarks do get their ticks and crosses is only tested.
-- **Lines** join two squares in neighboring weeks just when a song has a record in each. A tail, for entering or dropping out, is right however the chart is finished within the rules. That tails do appear is only tested.
+- **Lines** join two squares in neighboring weeks just when a song has a record in each. A record has a tail, for entering or dropping out, toward a neighboring week that's full without its song, and every tail is right however the chart is finished within the rules.
 - **A song that returns** after a full week without it is always found, and none is blamed on a chart that could still be finished within the rules.
 - **Winning.** A chart wins only if every square is right, and one that keeps the rules and fits every remark always wins.
 - **Hints.** A hint reports a wrong record whenever there is one, and never blames a right one. Any other hint points to an empty square, and cites only remarks on the tape. The song that it reveals is right, follows from those remarks and the player's records, and displaces none of them. That there's always a hint to give is only tested.
 - **The sign-off** lists each song once, with the points that it earned on the chart, from most to fewest. A song is the biggest hit just when it earned more than every other.
-- **Saves.** Whatever was saved, the board that's loaded has only its tape's songs and squares. An unfinished board comes back as it was, and a finished one comes back finished. Saving one tape changes no other, and only a finished board marks a tape as restored. The trip through JSON and the browser's storage is only tested, and so is what's rescued from a damaged save.
+- **Saves.** Whatever was saved, the board that's loaded has only its tape's songs and squares. A tape that hasn't been played opens empty. An unfinished board comes back as it was, and a finished one comes back finished. Saving one tape changes no other, and only a finished board marks a tape as restored. The trip through JSON and the browser's storage is only tested, and so is what's rescued from a damaged save.
 
 These proofs are about values, and about remarks as remarks.stet defines them. They stop short of the English, of what's drawn, and of game.stet and shelf.stet, which hand the rules the current tape and board.
 

@@ -123,6 +123,8 @@ pub fn Board.erase(edit self, cell: Cell) {
 
 // A note is pointless while its cell has a record, or its song has a position that week.
 pub fn Board.has_room_for(self, note: Mark) -> Bool {
+  claim result == (@song_at(note.cell) is none and @position_of(note.song, note.cell.week) is none)
+
   not @records.any(record => are_rivals(record, note))
 }
 
@@ -159,6 +161,7 @@ fn are_rivals(mark: Mark, other: Mark) -> Bool {
 // A song is known to be off the chart only once the week is full without it.
 pub fn Board.known_place(self, shape: Shape, song: Song, week: Week) -> Place? {
   claim every position: Position { (result == position) == @puts(song, week, position) }
+  claim (result == off_chart) == (@is_week_full(shape, week) and @position_of(song, week) is none)
   claim every chart: Chart {
     if chart.shape == shape and @agrees_with(chart) and result is some(place) {
       chart.place(song, week) == place
@@ -170,6 +173,8 @@ pub fn Board.known_place(self, shape: Shape, song: Song, week: Week) -> Place? {
 }
 
 pub fn Board.is_week_full(self, shape: Shape, week: Week) -> Bool {
+  claim result == every cell in cells_of(shape) { cell.week != week or @song_at(cell) is not none }
+
   every position in 1..=shape.positions { @song_at(Cell { week, position }) is not none }
 }
 

@@ -8,8 +8,9 @@ pub const cell_size = 100
 pub data Move { song: Song, week: LaterWeek, from: Place, to: Place }
 
 pub fn moves_on(board: Board, shape: Shape) -> List<Move> {
-  // A line joins two squares just when the song has a record in each.
-  claim every song in 0..shape.songs { are_joined(board, song, week_count, result) }
+  // A line joins two squares just when the song has a record in each, and a record has a tail
+  // toward a full week that's without its song.
+  claim every song in 0..shape.songs { are_joined(board, shape, song, week_count, result) }
 
   claim every move in result {
     (move.from == off_chart or board.puts(move.song, move.week - 1, move.from))
@@ -29,7 +30,7 @@ pub fn moves_on(board: Board, shape: Shape) -> List<Move> {
   var moves = List<Move>()
   for song in 0..shape.songs {
     for week in 1..week_count {
-      invariant every done in 0..song { are_joined(board, done, week_count, moves) }
+      invariant every done in 0..song { are_joined(board, shape, done, week_count, moves) }
 
       from = board.known_place(shape, song, week - 1) else continue
       to = board.known_place(shape, song, week) else continue
@@ -40,10 +41,13 @@ pub fn moves_on(board: Board, shape: Shape) -> List<Move> {
   moves
 }
 
-// Whether the moves join each of the song's records to the next week's, in the first so many weeks.
-spec fn are_joined(board: Board, song: Song, weeks: Int, moves: [Move]) -> Bool {
-  every week: LaterWeek, from: Position, to: Position {
-    if week < weeks and board.puts(song, week - 1, from) and board.puts(song, week, to) {
+// Whether the moves join each of the song's places to the next week's, in the first so many weeks.
+spec fn are_joined(board: Board, shape: Shape, song: Song, weeks: Int, moves: [Move]) -> Bool {
+  every week: LaterWeek, from: Place, to: Place {
+    if week < weeks
+        and (from != off_chart or to != off_chart)
+        and board.known_place(shape, song, week - 1) == from
+        and board.known_place(shape, song, week) == to {
       moves.has(Move { song, week, from, to })
     }
   }

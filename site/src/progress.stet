@@ -60,6 +60,11 @@ pub fn Shelf.board_for(self, tape: Tape, answer: Chart) -> Board {
   // Whatever was saved, every mark has a song on the tape and a square on its chart.
   claim result.is_within(answer.shape)
 
+  // A tape that hasn't been played gives nothing away.
+  claim if not @drafts.any(draft => draft.tape == tape) and not @restored.has(tape) {
+    result == Board()
+  }
+
   if @draft_of(tape) is some(draft) { return draft.trimmed_to(answer.shape) }
   if @restored.has(tape) { Board.showing(answer) } else { Board() }
 }
@@ -76,6 +81,10 @@ pub fn Shelf.keep(edit self, tape: Tape, board: Board, answer: Chart) {
   // No other tape's work is touched, and only a finished board counts as restored.
   claim every other: Tape {
     other == tape or @draft_of(other) == (old self).draft_of(other)
+  }
+
+  claim every other: Tape, chart: Chart {
+    other == tape or @board_for(other, chart) == (old self).board_for(other, chart)
   }
 
   claim every other: Tape {
