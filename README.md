@@ -25,6 +25,7 @@ Where SPEC.md is silent, the page decides:
 - "A third straight week" means exactly three in a row.
 - "Never above" compares two songs in the weeks when both are on the chart.
 - The host avoids remarks that are true but could mislead. A biggest climber always has a runner-up, a streak is the song's first spell at that position, and a song that's "never above" its rival never charted without it.
+- Ticks and crosses go by the records alone, and don't reason from the rule that a song never returns. So a song that's said to drop out in week 3 can be put in week 5 with no cross.
 - The player's own chart may bring a song back, since that's a mistake to learn from. It's marked in red, and can't win.
 - Undo goes back to when the tab came to this tape, or to when another tab last changed this tape's chart.
 - A damaged save loses just what's damaged: a mark or a tape that can't be read, a mark that's outside its show, or a record that clashes with an earlier one. A save that isn't a JSON object at all is set aside whole, and the player starts afresh.
@@ -36,7 +37,7 @@ Where SPEC.md is silent, the page decides:
 - **The host's terms.** A song is a week's biggest climber, biggest faller or highest new entry just when it beats all the others, so never in a tie. A new entry is never said to climb, or a song that drops out to fall, and a streak's length is exact.
 - **Fair remarks.** A tape's remarks name only its own songs, and none misleads in the three ways above.
 - **The player's chart** never has two songs in a square, or one song twice in a week. Placing, erasing and pencilling change only the marks that they should, and a note shows just while its square is empty and its song has no position that week.
-- **Ticks.** A ticked remark is true, and a crossed one is false, however the chart is finished within the rules. That remarks do get their ticks and crosses is only tested.
+- **Ticks.** A ticked remark is true, and a crossed one is false, however the chart is finished within the rules. That remarks do get their ticks and crosses, all of them on a full chart, is only tested.
 - **Lines** join two squares in neighboring weeks just when a song has a record in each. A record has a tail, for entering or dropping out, toward a neighboring week that's full without its song, and every tail is right however the chart is finished within the rules.
 - **A song that returns** after a full week without it is always found, and none is blamed on a chart that could still be finished within the rules.
 - **Winning.** A chart wins only if every square is right, and one that keeps the rules and fits every remark always wins.

@@ -1,3 +1,4 @@
+import random
 import ./maker { make_puzzle }
 import ./samples { a, b, c, board_from, mark, small_chart, spelled }
 import ./tapes { Show, Tape }
@@ -63,6 +64,24 @@ test "the answer ticks every remark, and any slip from it shows a fault" {
 
       expect board.verdicts(shape, puzzle.clues).has(:broken)
         or board.records.any(record => board.is_comeback(shape, record))
+    }
+  }
+}
+
+test "a full board settles every remark, and either wins or shows a fault" (tape: Tape, seed: u32) {
+  set_time_limit(120s)
+  puzzle = make_puzzle(tape)
+  shape = puzzle.shape()
+  var rng = random.new(seed), board = Board.showing(puzzle.answer)
+  for _ in 0..12 {
+    verdicts = board.verdicts(shape, puzzle.clues)
+    has_fault =
+      verdicts.has(:broken) or board.records.any(record => board.is_comeback(shape, record))
+    expect not verdicts.has(:open) and has_fault != board.shows(puzzle.answer)
+
+    week = rng.below(week_count)
+    for row, song in rng.sample(List.filled_by(shape.songs, song => song), shape.positions) {
+      board.place(mark(song, week, row + 1))
     }
   }
 }
