@@ -14,6 +14,13 @@ The page is written in Stet, whose pages are experimental. It has only been trie
     stet prove
     stet release                     # writes the site to site/dist
 
+## Open questions
+
+- **Should a cross reason from the rule that a song never returns?** Ticks and crosses go by the records alone, so a song that's said to drop out in week 3 can be put in week 5 with no warning until more is filled in. A cross there would warn sooner, and do some of the player's deducing.
+- **Should the address always name the tape?** One that names none opens the tape that was last played in any tab. So a bookmark of it resumes, but a reload may change the tape, and a friend who's sent it gets another puzzle.
+- **Should saves outlast a crash?** They're in local storage, where a browser that's killed can lose the last minute of moves. Stet's `:unsent` area would keep them, but existing saves would have to be moved to it.
+- **Should the page say when a save was damaged?** It keeps what it can, copies the old text aside in the browser's storage, and says nothing.
+
 ## The rules
 
 - Each week has exactly one song per position, and a song that drops out never returns.
@@ -25,7 +32,6 @@ Where SPEC.md is silent, the page decides:
 - "A third straight week" means exactly three in a row.
 - "Never above" compares two songs in the weeks when both are on the chart.
 - The host avoids remarks that are true but could mislead. A biggest climber always has a runner-up, a streak is the song's first spell at that position, and a song that's "never above" its rival never charted without it.
-- Ticks and crosses go by the records alone, and don't reason from the rule that a song never returns. So a song that's said to drop out in week 3 can be put in week 5 with no cross.
 - The player's own chart may bring a song back, since that's a mistake to learn from. It's marked in red, and can't win.
 - Undo goes back to when the tab came to this tape, or to when another tab last changed this tape's chart.
 - A damaged save loses just what's damaged: a mark or a tape that can't be read, a mark that's outside its show, or a record that clashes with an earlier one. A save that isn't a JSON object at all is set aside whole, and the player starts afresh.
