@@ -14,13 +14,6 @@ The page is written in Stet, whose pages are experimental. It has only been trie
     stet prove
     stet release                     # writes the site to site/dist
 
-## Open questions
-
-- **Should a cross reason from the rule that a song never returns?** Ticks and crosses go by the records alone, so a song that's said to drop out in week 3 can be put in week 5 with no warning until more is filled in. A cross there would warn sooner, and do some of the player's deducing.
-- **Should the address always name the tape?** One that names none opens the tape that was last played in any tab. So a bookmark of it resumes, but a reload may change the tape, and a friend who's sent it gets another puzzle.
-- **Should saves outlast a crash?** They're in local storage, where a browser that's killed can lose the last minute of moves. Stet's `:unsent` area would keep them, but existing saves would have to be moved to it.
-- **Should the page say when a save was damaged?** It keeps what it can, copies the old text aside in the browser's storage, and says nothing.
-
 ## The rules
 
 - Each week has exactly one song per position, and a song that drops out never returns.
@@ -34,7 +27,34 @@ Where SPEC.md is silent, the page decides:
 - The host avoids remarks that are true but could mislead. A biggest climber always has a runner-up, a streak is the song's first spell at that position, and a song that's "never above" its rival never charted without it.
 - The player's own chart may bring a song back, since that's a mistake to learn from. It's marked in red, and can't win.
 - Undo goes back to when the tab came to this tape, or to when another tab last changed this tape's chart.
-- A damaged save loses just what's damaged: a mark or a tape that can't be read, a mark that's outside its show, or a record that clashes with an earlier one. A save that isn't a JSON object at all is set aside whole, and the player starts afresh.
+- A damaged save loses just what's damaged: a mark or a tape that can't be read, a mark that's outside its show, or a record that clashes with an earlier one. A save that isn't a JSON object at all is set aside whole, and the player starts afresh. The page doesn't announce either.
+- Saves stay in local storage, where a browser that's killed can lose the last minute of moves.
+- The address needn't name the tape. One that names none opens the tape that was last played in any tab.
+- Ticks and crosses don't reason from a song's never returning, since that's the player's deducing.
+
+### Rulings
+
+- A **strike** says that a song isn't in a square. **Out** says that it's off the chart in a week, and **In** that it's somewhere on it. In and Out replace each other.
+- Each is a move for Undo, Redo, Start over and saving, and the page makes none unasked. Erase clears a square's record, or else its notes and strikes.
+- Notes are guesses, and count for nothing. Rulings count as records do, for ticks, crosses, tails and returns.
+- A song that's placed or In on both sides of a week where it's Out, or that's full without it, has returned. The later record or In is red.
+- A note is hidden while a strike or an Out excludes it, and can't be pencilled.
+- Records may go against a ruling: in a struck square, in an Out week, or by filling a week without an In song. The ruling is then red, the coach names its song and week, and it counts for nothing while the clash lasts.
+- Winning depends on records alone, and a restored chart shows no rulings.
+
+### Hints
+
+- A wrong record is reported first, and then a wrong ruling.
+- Any other hint is one step. Besides the player's records and rulings, and one song per position, it rests on one remark, or on the rule that a song never returns, or on neither.
+- A step that settles a square comes first, preferring one that needs no remark. Otherwise it offers rulings, which are revealed in one move, and none of which is already plain.
+- A hint goes when a record or a ruling changes.
+- From an empty chart, hints alone finish every tape within three hints per square, each appearing within a second.
+
+### What must always hold
+
+- Whatever a hint reveals is right, and follows from what it cites and the player's records and rulings. It never blames a right one, and an unfinished chart always has a hint.
+- A ticked remark is true, and a crossed one false, on every chart that keeps the rules and fits the player's records and unclashing rulings.
+- No ruling moves a record, or stops a right chart from winning.
 
 ## What's proved
 
