@@ -1,10 +1,11 @@
-// The player's own copy of the chart, with its records and its pencil notes.
+// The player's own copy of the chart, with its records, its rulings and its pencil notes.
 import json { Json }
 import ./chart {
   Chart, Place, Position, Shape, Song, Week, max_positions, max_songs, off_chart, week_count,
 }
 import ./clues { Clue, Verdict }
 import ./options { Options, Spot }
+import ./rulings { Kind, Ruling }
 
 pub data Cell { week: Week, position: Position }
 pub Cell is Json
@@ -31,7 +32,16 @@ pub fn Mark.is_within(self, shape: Shape) -> Bool {
   @song < shape.songs and @cell.position <= shape.positions
 }
 
-pub type Board { pub readonly records: List<Mark> = [], notes: List<Mark> = [] }
+// The ruling that says this mark is wrong.
+pub fn Mark.strike(self) -> Ruling {
+  Ruling { song: @song, week: @cell.week, kind: :struck(@cell.position) }
+}
+
+pub type Board {
+  pub readonly records: List<Mark> = [],
+  notes: List<Mark> = [],
+  pub readonly rulings: List<Ruling> = [],
+}
   // No position has two songs, and no song has two positions in one week.
   // allow(slow-guard): A board has at most 36 records.
   claim every record in @records {
@@ -41,13 +51,18 @@ pub type Board { pub readonly records: List<Mark> = [], notes: List<Mark> = [] }
       }
     }
   }
+  // No song is both In and Out in one week.
+  // allow(slow-guard): A board has at most 60 Ins.
+  claim every ruling in @rulings {
+    ruling.kind != :ruled_in or not @rulings.has(Ruling { ..ruling, kind: :ruled_out })
+  }
 
 pub Board is Json
 
 pub fn Board.new() -> Board { Board {} }
 
 pub fn Board.showing(chart: Chart) -> Board {
-  claim result.shows(chart) and result.is_within(chart.shape)
+  claim result.shows(chart) and result.is_within(chart.shape) and result.rulings.is_empty()
 
   var board = Board()
   for cell in cells_of(chart.shape) {
@@ -59,7 +74,8 @@ pub fn Board.showing(chart: Chart) -> Board {
 
 pub spec fn Board.is_within(self, shape: Shape) -> Bool {
   (every record in @records { record.is_within(shape) })
-    and every note in @notes { note.is_within(shape) }
+    and (every note in @notes { note.is_within(shape) })
+    and every ruling in @rulings { ruling.is_within(shape) }
 }
 
 // Leaves out the marks that a chart of this shape has no song or no square for.
@@ -70,15 +86,22 @@ pub fn Board.trimmed_to(self, shape: Shape) -> Board {
       and result.notes.has(mark) == (@notes.has(mark) and mark.is_within(shape))
   }
 
+  claim every ruling: Ruling {
+    result.rulings.has(ruling) == (@rulings.has(ruling) and ruling.is_within(shape))
+  }
+
   claim if @is_within(shape) { result == self }
 
   Board {
     records: @records.filter(record => record.is_within(shape)),
     notes: @notes.filter(note => note.is_within(shape)),
+    rulings: @rulings.filter(ruling => ruling.is_within(shape)),
   }
 }
 
-pub fn Board.is_empty(self) -> Bool { @records.is_empty() and @notes.is_empty() }
+pub fn Board.is_empty(self) -> Bool {
+  @records.is_empty() and @notes.is_empty() and @rulings.is_empty()
+}
 
 pub fn Board.song_at(self, cell: Cell) -> Song? {
   claim every song: Song { (result == song) == @records.has(Mark { cell, song }) }
@@ -103,13 +126,13 @@ pub fn Board.place(edit self, mark: Mark) {
   claim @song_at(mark.cell) == mark.song
   claim every record in old @records { @records.has(record) or are_rivals(record, mark) }
   claim every record in @records { record == mark or (old @records).has(record) }
-  claim @notes == old @notes
+  claim @notes == old @notes and @rulings == old @rulings
 
   @records.retain(record => not are_rivals(record, mark))
   @records.push(mark)
 }
 
-// Takes away the cell's record, or its notes if it has no record.
+// Takes away the cell's record, or its notes and strikes if it has no record.
 pub fn Board.erase(edit self, cell: Cell) {
   spec had_record = old @song_at(cell) is not none
   claim every mark: Mark {
@@ -117,8 +140,43 @@ pub fn Board.erase(edit self, cell: Cell) {
       and @notes.has(mark) == ((old @notes).has(mark) and (had_record or mark.cell != cell))
   }
 
-  if @song_at(cell) is none { @notes.retain(note => note.cell != cell) }
+  claim every ruling: Ruling {
+    @rulings.has(ruling)
+      == ((old @rulings).has(ruling)
+        and (had_record or ruling != Mark { cell, song: ruling.song }.strike()))
+  }
+
+  if @song_at(cell) is none {
+    @notes.retain(note => note.cell != cell)
+    @rulings.retain(ruling => ruling.week != cell.week or ruling.kind != :struck(cell.position))
+  }
+
   @records.retain(record => record.cell != cell)
+}
+
+// An In replaces an Out, and an Out replaces an In.
+pub fn Board.make(edit self, ruling: Ruling) {
+  claim every other: Ruling {
+    @rulings.has(other)
+      == (other == ruling or ((old @rulings).has(other) and not other.opposes(ruling)))
+  }
+
+  // No ruling moves a record, or stops a right chart from winning.
+  claim @records == old @records and @notes == old @notes
+  claim every chart: Chart { @shows(chart) == (old self).shows(chart) }
+
+  @rulings.retain(other => other != ruling and not other.opposes(ruling))
+  @rulings.push(ruling)
+}
+
+pub fn Board.withdraw(edit self, ruling: Ruling) {
+  claim every other: Ruling {
+    @rulings.has(other) == ((old @rulings).has(other) and other != ruling)
+  }
+
+  claim @records == old @records and @notes == old @notes
+
+  @rulings.retain(other => other != ruling)
 }
 
 // A note is pointless while its cell has a record, or its song has a position that week.
@@ -129,7 +187,7 @@ pub fn Board.has_room_for(self, note: Mark) -> Bool {
 }
 
 pub fn Board.toggle_note(edit self, mark: Mark) {
-  claim @records == old @records
+  claim @records == old @records and @rulings == old @rulings
   claim every note: Mark {
     (@notes.has(note) != (old @notes).has(note)) == (note == mark)
   }
@@ -137,10 +195,25 @@ pub fn Board.toggle_note(edit self, mark: Mark) {
   if @notes.has(mark) { @notes.retain(note => note != mark) } else { @notes.push(mark) }
 }
 
-// Pointless notes are only hidden, so that they come back if a record turns out to be wrong.
+// Whether a strike or an Out keeps the mark's song out of its square.
+pub fn Board.excludes(self, mark: Mark) -> Bool {
+  claim result == any ruling in @rulings {
+    ruling.song == mark.song
+      and ruling.week == mark.cell.week
+      and not ruling.kind.allows(mark.cell.position)
+  }
+
+  strike = mark.strike()
+  @rulings.has(strike) or @rulings.has(Ruling { ..strike, kind: :ruled_out })
+}
+
+// Pointless notes are only hidden, so that they come back if a record or a ruling is taken off.
 pub fn Board.notes_at(self, cell: Cell) -> List<Song> {
   claim every song: Song {
-    result.has(song) == (@notes.has(Mark { cell, song }) and @has_room_for(Mark { cell, song }))
+    result.has(song)
+      == (@notes.has(Mark { cell, song })
+        and @has_room_for(Mark { cell, song })
+        and not @excludes(Mark { cell, song }))
   }
 
   claim every index in 1..result.size { result[index - 1] < result[index] }
@@ -148,7 +221,7 @@ pub fn Board.notes_at(self, cell: Cell) -> List<Song> {
   var songs = List<Song>()
   for song in 0..max_songs {
     note = Mark { cell, song }
-    if @notes.has(note) and @has_room_for(note) { songs.push(song) }
+    if @notes.has(note) and @has_room_for(note) and not @excludes(note) { songs.push(song) }
   }
 
   songs

@@ -1,6 +1,6 @@
 import random
 import ./maker { make_puzzle }
-import ./samples { a, b, c, board_from, mark, small_chart, spelled }
+import ./samples { a, b, c, board_from, mark, ruled_in, ruled_out, small_chart, spelled, strike }
 import ./tapes { Show, Tape }
 
 const top_two = Shape { positions: 2, songs: 4 }
@@ -25,6 +25,35 @@ test "notes hide while a record makes them pointless, and then come back" {
   expect board.notes_at(first_cell) == [a, b]
   board.erase(first_cell)
   expect board.is_empty()
+}
+
+test "In and Out replace each other, and nothing else" {
+  others: List<Ruling> = [strike(a, 0, 1), ruled_in(a, 1), ruled_in(b, 0)]
+  var board = board_from("", others)
+  for ruling in [ruled_in(a, 0), ruled_out(a, 0), ruled_out(a, 0), ruled_in(a, 0)] {
+    board.make(ruling)
+    expect board.rulings == others + [ruling]
+  }
+}
+
+test "erasing takes a square's record, and then its notes and strikes" {
+  others: List<Ruling> = [strike(b, 0, 2), strike(b, 1, 1), ruled_out(c, 0)]
+  var board = board_from("A.", others + [strike(b, 0, 1)])
+  board.toggle_note(mark(a, 0, 1))
+  board.erase(first_cell)
+  expect board.rulings.size == 4 and board.notes_at(first_cell) == [a]
+  board.erase(first_cell)
+  expect board == board_from("", others) and not board.is_empty()
+}
+
+test "a note hides while a strike or an Out excludes it" {
+  var board = board_from("", [ruled_in(b, 0), strike(b, 0, 2), ruled_out(b, 1)])
+  for song in [a, b] { board.toggle_note(mark(song, 0, 1)) }
+  ruling = each(strike(a, 0, 1), ruled_out(a, 0))
+  board.make(ruling)
+  expect board.notes_at(first_cell) == [b]
+  board.withdraw(ruling)
+  expect board.notes_at(first_cell) == [a, b]
 }
 
 test "a gap is a comeback only once there's no room in it" {

@@ -2,6 +2,7 @@
 import json { Json }
 import ./board { Board, Mark }
 import ./chart { Chart }
+import ./rulings { Ruling }
 import ./tapes { Show, Tape }
 
 data Draft { tape: Tape, board: Board }
@@ -39,6 +40,7 @@ fn salvage_draft(draft: json.Node) -> Draft? {
   }
 
   for note in Set.of(readable<Mark>(draft.at("board").at("notes"))) { board.toggle_note(note) }
+  for ruling in readable<Ruling>(draft.at("board").at("rulings")) { board.make(ruling) }
   Draft { tape, board }
 }
 
@@ -65,7 +67,14 @@ pub fn Shelf.board_for(self, tape: Tape, answer: Chart) -> Board {
     result == Board()
   }
 
-  if @draft_of(tape) is some(draft) { return draft.trimmed_to(answer.shape) }
+  // A restored chart shows no rulings.
+  claim if result.shows(answer) { result.rulings.is_empty() }
+
+  if @draft_of(tape) is some(draft) {
+    board = draft.trimmed_to(answer.shape)
+    return if board.shows(answer) { Board.showing(answer) } else { board }
+  }
+
   if @restored.has(tape) { Board.showing(answer) } else { Board() }
 }
 

@@ -1,5 +1,6 @@
 import test_tabs { BrowserTab, css, open_tab }
 import ./player { drawn, fill_in }
+import ./samples { a, b, board_from, ruled_in, ruled_out, small_chart, strike }
 
 with test_tabs
 
@@ -82,4 +83,37 @@ test "a copy of a damaged save is kept when the next move replaces it" {
   tab.store(:local, "shelf", save)
   fill_in(tab, "AB..")
   expect drawn(tab).starts_with("AB..") and tab.stored(:local, copy_key) == save
+}
+
+// The board that's loaded for the small chart, from a save that has this draft.
+fn loaded(board: Str) -> Board? {
+  (try Shelf.read(`{"drafts":[{"tape":{},"board":` + board + `}]}`)).board_for(
+    Tape {},
+    small_chart(),
+  )
+}
+
+test "a save from before there were rulings still opens" {
+  expect loaded(`{"records":[{"cell":{"week":0,"position":1},"song":0}],"notes":[]}`)
+    == board_from("A.")
+}
+
+test "a saved ruling that's damaged, replaced or outside its show is lost, and no other" {
+  lost = each(
+    `{"song":0,"week":9,"kind":"ruled_in"}`,
+    `{"song":0,"week":0,"kind":"maybe"}`,
+    `{"song":0,"week":1,"kind":"ruled_out"}`,
+    `{"song":4,"week":0,"kind":"ruled_in"}`,
+    `{"song":0,"week":0,"kind":{"struck":3}}`,
+  )
+
+  kept = `{"song":0,"week":1,"kind":"ruled_in"},{"song":1,"week":2,"kind":"ruled_out"},`
+    + `{"song":1,"week":0,"kind":{"struck":2}}`
+  expect loaded(`{"rulings":[` + lost + "," + kept + `]}`)
+    == board_from("", [ruled_in(a, 1), ruled_out(b, 2), strike(b, 0, 2)])
+}
+
+test "a finished chart has no rulings, even if it was saved with some" {
+  answer = "AB AB AB BC CB CD"
+  expect loaded(json.encode(board_from(answer, [ruled_out(a, 0)]))) == board_from(answer)
 }

@@ -3,6 +3,7 @@ import ./board { Board, Cell, Mark }
 import ./chart { Chart, Runs, Shape, Song, max_songs, off_chart, week_count }
 import ./clues { Clue }
 import ./remarks { Remark }
+import ./rulings { Ruling }
 
 pub const a: Song = 0
 pub const b: Song = 1
@@ -69,9 +70,18 @@ pub fn mark(song: Song, week: Int, position: Int) -> Mark {
   Mark { cell: Cell { week, position }, song }
 }
 
+pub fn strike(song: Song, week: Int, position: Int) -> Ruling {
+  mark(song, week, position).strike()
+}
+
+pub fn ruled_in(song: Song, week: Int) -> Ruling { Ruling { song, week, kind: :ruled_in } }
+
+pub fn ruled_out(song: Song, week: Int) -> Ruling { Ruling { song, week, kind: :ruled_out } }
+
 // It's spelled as a chart is, with a dot for an empty cell.
-pub fn board_from(weeks: Str) -> Board {
+pub fn board_from(weeks: Str, rulings: [Ruling] = []) -> Board {
   var board = Board()
+  for ruling in rulings { board.make(ruling) }
   for week, word in weeks.words().list() {
     for row, letter in word.bytes {
       if letter != '.' { board.place(mark(letter - 'A', week, row + 1)) }
