@@ -231,8 +231,8 @@ fn are_rivals(mark: Mark, other: Mark) -> Bool {
   mark.cell == other.cell or (mark.song == other.song and mark.cell.week == other.cell.week)
 }
 
-// A song is known to be off the chart only once the week is full without it.
-pub fn Board.known_place(self, shape: Shape, song: Song, week: Week) -> Place? {
+// By the records alone, a song is off the chart only once the week is full without it.
+fn Board.recorded_place(self, shape: Shape, song: Song, week: Week) -> Place? {
   claim every position: Position { (result == position) == @puts(song, week, position) }
   claim (result == off_chart) == (@is_week_full(shape, week) and @position_of(song, week) is none)
   claim every chart: Chart {
@@ -245,34 +245,97 @@ pub fn Board.known_place(self, shape: Shape, song: Song, week: Week) -> Place? {
   if @is_week_full(shape, week) { off_chart } else { none }
 }
 
+// Whether the records go against this ruling, which then counts for nothing.
+pub fn Board.clashes_with(self, shape: Shape, ruling: Ruling) -> Bool {
+  claim result == match ruling.kind {
+    :struck(position) => @puts(ruling.song, ruling.week, position)
+    :ruled_in =>
+      @is_week_full(shape, ruling.week) and @position_of(ruling.song, ruling.week) is none
+    :ruled_out => @position_of(ruling.song, ruling.week) is not none
+  }
+
+  // It never blames a ruling that could be right along with the records.
+  claim every chart: Chart {
+    if chart.shape == shape and @agrees_with(chart) and ruling.is_right(chart) { not result }
+  }
+
+  @recorded_place(shape, ruling.song, ruling.week) is some(place) and not ruling.kind.allows(place)
+}
+
+// A song is known to be off the chart where it's Out, or where the week is full without it.
+pub fn Board.known_place(self, shape: Shape, song: Song, week: Week) -> Place? {
+  claim every position: Position { (result == position) == @puts(song, week, position) }
+  claim (result == off_chart)
+    == (@position_of(song, week) is none
+      and (@is_week_full(shape, week) or @rulings.has(Ruling { song, week, kind: :ruled_out })))
+
+  claim every chart: Chart {
+    if chart.shape == shape and @admits(chart) and result is some(place) {
+      chart.place(song, week) == place
+    }
+  }
+
+  if @recorded_place(shape, song, week) is some(place) { return place }
+  if @rulings.has(Ruling { song, week, kind: :ruled_out }) { off_chart } else { none }
+}
+
+// Whether the song is placed that week, or is In and has room to be.
+fn Board.lists(self, shape: Shape, song: Song, week: Week) -> Bool {
+  claim result
+    == (@position_of(song, week) is not none
+      or (@rulings.has(Ruling { song, week, kind: :ruled_in }) and not @is_week_full(shape, week)))
+
+  claim every chart: Chart {
+    if chart.shape == shape and @admits(chart) and result { chart.lists(song, week) }
+  }
+
+  if @recorded_place(shape, song, week) is some(place) { return place != off_chart }
+  @rulings.has(Ruling { song, week, kind: :ruled_in })
+}
+
 pub fn Board.is_week_full(self, shape: Shape, week: Week) -> Bool {
   claim result == every cell in cells_of(shape) { cell.week != week or @song_at(cell) is not none }
 
   every position in 1..=shape.positions { @song_at(Cell { week, position }) is not none }
 }
 
-// Whether this record brings back a song that has dropped out.
-pub fn Board.is_comeback(self, shape: Shape, record: Mark) -> Bool {
-  // It never blames a record on a board that could still be finished within the rules.
+// Whether a record or an In brings this song back after it has dropped out.
+pub fn Board.is_comeback(self, shape: Shape, song: Song, week: Week) -> Bool {
+  // It never blames a board that could still be finished within the rules.
   claim every chart: Chart {
-    if chart.shape == shape and @agrees_with(chart) and record.is_right(chart) { not result }
+    if chart.shape == shape and @admits(chart) { not result }
   }
 
-  // It catches every song that was placed, and then left out of a full week.
-  claim every earlier in @records {
-    every week in earlier.cell.week..record.cell.week {
-      if earlier.song == record.song
-          and @is_week_full(shape, week)
-          and @position_of(record.song, week) is none {
-        result
-      }
+  // It catches every song that's on both sides of a week that it's known to have missed.
+  claim every earlier: Week, gap: Week {
+    if earlier < gap < week
+        and @lists(shape, song, earlier)
+        and @known_place(shape, song, gap) == off_chart
+        and @lists(shape, song, week) {
+      result
     }
   }
 
-  any week in 0..record.cell.week {
-    @known_place(shape, record.song, week) == off_chart
-      and any earlier in 0..week { @position_of(record.song, earlier) is not none }
+  @lists(shape, song, week) and any gap in 0..week {
+    @known_place(shape, song, gap) == off_chart
+      and any earlier in 0..gap { @lists(shape, song, earlier) }
   }
+}
+
+// Each song that's back, in each week that it's back, from the earliest.
+pub fn Board.comebacks(self, shape: Shape) -> List<Spot> {
+  claim every spot: Spot {
+    result.has(spot) == @is_comeback(shape, spot.song, spot.week)
+  }
+
+  var spots = List<Spot>()
+  for week in 0..week_count {
+    for song in 0..max_songs {
+      if @is_comeback(shape, song, week) { spots.push(Spot { song, week }) }
+    }
+  }
+
+  spots
 }
 
 pub fn Mark.is_right(self, chart: Chart) -> Bool {
@@ -283,15 +346,25 @@ pub spec fn Board.agrees_with(self, chart: Chart) -> Bool {
   every record in @records { record.is_right(chart) }
 }
 
-// What the records leave possible at a glance, with no reasoning from the remarks.
+// Whether the chart fits the records, and the rulings that they don't go against.
+pub spec fn Board.admits(self, chart: Chart) -> Bool {
+  @agrees_with(chart)
+    and every ruling in @rulings { @clashes_with(chart.shape, ruling) or ruling.is_right(chart) }
+}
+
+// What the records and rulings leave possible at a glance, with no reasoning from the remarks.
 pub fn Board.options(self, shape: Shape) -> Options {
   claim every chart: Chart {
-    if chart.shape == shape and @agrees_with(chart) { result.admits(chart) }
+    if chart.shape == shape and @admits(chart) { result.admits(chart) }
   }
 
   var options = Options(shape)
   for record in @records {
     options.award(Spot { song: record.song, week: record.cell.week }, record.cell.position)
+  }
+
+  for ruling in @rulings {
+    if not @clashes_with(shape, ruling) { ruling.narrow(edit options) }
   }
 
   options
@@ -302,7 +375,7 @@ pub fn Board.verdicts(self, shape: Shape, clues: [Clue]) -> List<Verdict> {
   claim result.size == clues.size
   claim every chart: Chart {
     every index, clue in clues {
-      if chart.shape == shape and @agrees_with(chart) and result[index] != :open {
+      if chart.shape == shape and @admits(chart) and result[index] != :open {
         clue.remark.is_true_of(chart) == (result[index] == :kept)
       }
     }

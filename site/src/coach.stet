@@ -40,8 +40,8 @@ fn explain(hint: Hint) -> Text {
 
 fn trouble() -> Text? {
   if game.notice is not none { return game.notice }
-  if game.comebacks.min_by(record => record.cell.week) is some(record) {
-    return "{game.title_of(record.song)} is back in week {record.cell.week + 1}, but a song that drops out never returns."
+  if game.comebacks.first() is some(spot) {
+    return "{game.title_of(spot.song)} is back in week {spot.week + 1}, but a song that drops out never returns."
   }
 
   broken = game.verdicts.count(verdict => verdict == :broken)

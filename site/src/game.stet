@@ -31,7 +31,7 @@ pub live singles = singles_on(@tape)
 
 pub live board = shelf.board_for(@puzzle.answer)
 pub live verdicts = @board.verdicts(@shape, @puzzle.clues)
-pub live comebacks = @board.records.filter(record => @board.is_comeback(@shape, record))
+pub live comebacks = @board.comebacks(@shape)
 pub live is_solved = @board.shows(@puzzle.answer)
 
 task change_tape {

@@ -6,6 +6,7 @@ import ./countdown
 import ./game
 import ./keyboard
 import ./lines { cell_size, moves_on }
+import ./options { Spot }
 import ./singles { letter_of }
 
 pub view Grid() {
@@ -62,7 +63,7 @@ view Square(cell: Cell, edit tab_stop: Cell) {
     class="plain square"
     class.hinted={game.hint?.cell() == cell}
     class.sounding={countdown.sounding == cell}
-    class.wrong={game.comebacks.any(record => record.cell == cell)}
+    class.wrong={@song is some(song) and game.comebacks.has(Spot { song, week: cell.week })}
     aria-label="Week {cell.week + 1}, number {cell.position}: {contents(cell)}"
     tabindex={if @tab_stop == cell { 0 } else { -1 }}
     on.focus={@tab_stop = cell}

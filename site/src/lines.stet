@@ -9,7 +9,7 @@ pub data Move { song: Song, week: LaterWeek, from: Place, to: Place }
 
 pub fn moves_on(board: Board, shape: Shape) -> List<Move> {
   // A line joins two squares just when the song has a record in each, and a record has a tail
-  // toward a full week that's without its song.
+  // toward a week where its song is Out, or that's full without it.
   claim every song in 0..shape.songs { are_joined(board, shape, song, week_count, result) }
 
   claim every move in result {
@@ -20,7 +20,7 @@ pub fn moves_on(board: Board, shape: Shape) -> List<Move> {
   // Even a tail is right, however the board is finished.
   claim every chart: Chart {
     every move in result {
-      if chart.shape == shape and board.agrees_with(chart) {
+      if chart.shape == shape and board.admits(chart) {
         move.from == chart.place(move.song, move.week - 1)
           and move.to == chart.place(move.song, move.week)
       }

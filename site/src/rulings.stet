@@ -1,6 +1,7 @@
 // What a player can settle about a song, short of placing it.
 import json { Json }
 import ./chart { Chart, Place, Position, Shape, Song, Week, off_chart }
+import ./options { Options, Spot }
 
 pub type Kind = struck(position: Position) | ruled_in | ruled_out
 pub Kind is Json
@@ -24,6 +25,17 @@ pub fn Ruling.is_right(self, chart: Chart) -> Bool {
   }
 
   @kind.allows(chart.place(@song, @week))
+}
+
+// Crosses out the places that the ruling doesn't allow.
+pub fn Ruling.narrow(self, edit options: Options) {
+  claim every chart: Chart {
+    if (old options).admits(chart) and @is_right(chart) { options.admits(chart) }
+  }
+
+  for place in 1..=off_chart {
+    if not @kind.allows(place) { options.rule_out(Spot { song: @song, week: @week }, place) }
+  }
 }
 
 // Whether a chart of this shape has the ruling's song, and any square that it names.
