@@ -179,6 +179,29 @@ pub fn Board.withdraw(edit self, ruling: Ruling) {
   @rulings.retain(other => other != ruling)
 }
 
+// The songs that have this kind of ruling in this week.
+pub fn Board.songs_ruled(self, week: Week, kind: Kind) -> List<Song> {
+  claim every song: Song { result.has(song) == @rulings.has(Ruling { song, week, kind }) }
+
+  var songs = List<Song>()
+  for song in 0..max_songs {
+    if @rulings.has(Ruling { song, week, kind }) { songs.push(song) }
+  }
+
+  songs
+}
+
+// A record covers its square's strikes, but for one that it goes against.
+pub fn Board.strikes_at(self, cell: Cell) -> List<Song> {
+  claim every song: Song {
+    result.has(song) == (@rulings.has(Mark { cell, song }.strike())
+      and (@song_at(cell) is none or @song_at(cell) == song))
+  }
+
+  placed = @song_at(cell)
+  @songs_ruled(cell.week, :struck(cell.position)).filter(song => placed is none or placed == song)
+}
+
 // A note is pointless while its cell has a record, or its song has a position that week.
 pub fn Board.has_room_for(self, note: Mark) -> Bool {
   claim result == (@song_at(note.cell) is none and @position_of(note.song, note.cell.week) is none)

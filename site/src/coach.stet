@@ -1,6 +1,7 @@
 // The line under the chart, which says what to do or what has gone wrong.
 import ./game
 import ./hints { Hint }
+import ./rulings { Ruling }
 
 pub view Coach() {
   live hint = if game.notice is none { game.hint } else { none }
@@ -38,11 +39,27 @@ fn explain(hint: Hint) -> Text {
   }
 }
 
+fn name_of(ruling: Ruling) -> Text {
+  (title, week) = (game.title_of(ruling.song), ruling.week + 1)
+  match ruling.kind {
+    :struck(position) => "the strike for {title} at number {position} in week {week}"
+    :ruled_in => "the In for {title} in week {week}"
+    :ruled_out => "the Out for {title} in week {week}"
+  }
+}
+
 fn trouble() -> Text? {
   if game.notice is not none { return game.notice }
+  var warnings = List<Text>()
   if game.comebacks.first() is some(spot) {
-    return "{game.title_of(spot.song)} is back in week {spot.week + 1}, but a song that drops out never returns."
+    warnings.push("{game.title_of(spot.song)} is back in week {spot.week + 1}, but a song that drops out never returns.")
   }
+
+  if game.clashes.min_by(ruling => ruling.week) is some(ruling) {
+    warnings.push("Your records go against {name_of(ruling)}.")
+  }
+
+  if not warnings.is_empty() { return warnings.join(" ") }
 
   broken = game.verdicts.count(verdict => verdict == :broken)
   if broken == 0 {
@@ -60,5 +77,6 @@ fn advice() -> Text {
     (:pen, some(song)) =>
       "Choose a square for {game.title_of(song)}. Choose it again to lift the record off."
     (:pencil, some(song)) => "Pencil in each square where {game.title_of(song)} might be."
+    (:strike, some(song)) => "Strike {game.title_of(song)} from each square where it can't be."
   }
 }

@@ -45,11 +45,12 @@ fn in_hand(tab: BrowserTab) -> List<Text> { tab.texts(css(`.crate [aria-pressed=
 
 test "a dropped record is on its square and in hand, whatever the tool and whatever was there" {
   tab = open_tab("/")
-  (tool, typed) = (each("Place", "Pencil", "Erase"), each("", "a", "b", "shift+a", "shift+b"))
+  (tool, typed) =
+    (each("Place", "Pencil", "Strike", "Erase"), each("", "a", "b", "shift+a", "shift+b", "x a x"))
   for key in typed.words() { tab.press_in(square(1, 1), key) }
   tab.click(tool)
   drop(tab, "Arcade Angel", square(1, 1))
-  is_refused = tool == "Pencil" and typed == "b"
+  is_refused = tool is "Pencil" | "Strike" and typed == "b"
   expect tab.name_of(square(1, 1)).contains("Arcade Angel") != is_refused
   expect in_hand(tab) == ["Arcade Angel"]
 }

@@ -5,11 +5,12 @@ import ./board { Board, Cell, Mark }
 import ./chart { Song, week_count }
 import ./hints { Hint, find_hint }
 import ./maker { make_puzzle }
+import ./rulings { Ruling }
 import ./shelf
 import ./singles { singles_on }
 import ./tapes { Tape }
 
-pub type Tool = pen | pencil | eraser
+pub type Tool = pen | pencil | strike | eraser
 
 // The record that the player has picked up.
 pub var held: Song? = none
@@ -32,6 +33,7 @@ pub live singles = singles_on(@tape)
 pub live board = shelf.board_for(@puzzle.answer)
 pub live verdicts = @board.verdicts(@shape, @puzzle.clues)
 pub live comebacks = @board.comebacks(@shape)
+pub live clashes = @board.rulings.filter(ruling => @board.clashes_with(@shape, ruling))
 pub live is_solved = @board.shows(@puzzle.answer)
 
 task change_tape {
@@ -74,8 +76,9 @@ pub fn end_drag() { @is_dragging = false }
 // A file or some text can be dropped too, and that mustn't place the record that's in hand.
 pub fn drop_on(cell: Cell) {
   song = @held else return
-  is_there_already =
-    @board.song_at(cell) == song or (@tool == :pencil and @board.notes_at(cell).has(song))
+  is_there_already = @board.song_at(cell) == song
+    or (@tool == :pencil and @board.notes_at(cell).has(song))
+    or (@tool == :strike and @board.strikes_at(cell).has(song))
   if @is_dragging and not is_there_already { use(@tool, cell) }
 }
 
@@ -100,8 +103,9 @@ pub fn use(tool: Tool, cell: Cell) {
   match (tool, @held) {
     (:pen, some(song)) => toggle_record(Mark { cell, song })
     (:pencil, some(song)) => toggle_note(Mark { cell, song })
+    (:strike, some(song)) => toggle_strike(Mark { cell, song })
     (:eraser, _) => change(it => it.erase(cell))
-    (_, none) => panic("the pen and the pencil need a record in hand")
+    (_, none) => panic("only the eraser works with no record in hand")
   }
 }
 
@@ -110,12 +114,33 @@ fn toggle_record(record: Mark) {
 }
 
 fn toggle_note(note: Mark) {
-  if @board.has_room_for(note) { return change(it => it.toggle_note(note)) }
-  @notice = if @board.song_at(note.cell) is none {
-    "{title_of(note.song)} already has a position in week {note.cell.week + 1}."
-  } else {
-    "Pencil notes go in empty squares."
+  if @board.has_room_for(note) and not @board.excludes(note) {
+    return change(it => it.toggle_note(note))
   }
+
+  (title, week) = (title_of(note.song), note.cell.week + 1)
+  @notice = if @board.song_at(note.cell) is not none {
+    "Pencil notes go in empty squares."
+  } else if not @board.has_room_for(note) {
+    "{title} already has a position in week {week}."
+  } else if @board.rulings.has(note.strike()) {
+    "You've struck {title} from number {note.cell.position} in week {week}."
+  } else {
+    "You've ruled {title} Out for week {week}."
+  }
+}
+
+// Under another song's record, a strike would come and go unseen.
+fn toggle_strike(mark: Mark) {
+  if @board.song_at(mark.cell) is some(song) and song != mark.song {
+    @notice = "That square already has {title_of(song)}."
+  } else {
+    toggle_ruling(mark.strike())
+  }
+}
+
+fn toggle_ruling(ruling: Ruling) {
+  change(it => if it.rulings.has(ruling) { it.withdraw(ruling) } else { it.make(ruling) })
 }
 
 pub fn ask_for_hint() {
@@ -139,7 +164,7 @@ pub action start_over() {
   skip if running
 
   asked_about = @tape
-  detail = "This takes every record and pencil note off the chart."
+  detail = "This takes every record, ruling and pencil note off the chart."
   is_sure =
     await dialog.confirm("Start this tape again?", detail: detail, accept: "Clear the chart")
 
@@ -159,7 +184,7 @@ fn replace_board(alter: fn(edit Board)) {
   alter(edit altered)
 
   // A hint stays up while the player thinks it through in pencil.
-  if altered.records != @board.records { @hint = none }
+  if altered.records != @board.records or altered.rulings != @board.rulings { @hint = none }
   shelf.save(altered, @puzzle.answer)
   @last_seen = (@tape, @board)
   if @is_solved { @held = none }

@@ -100,6 +100,22 @@
 
 .note.held { background: var(--song); color: var(--ink) }
 
+/* A note is a slanted letter in a ring. A ruling is upright and square, and a strike is slashed. */
+.ruling {
+  display: grid;
+  place-items: center;
+  width: var(--note);
+  height: var(--note);
+  border-radius: 2px;
+  background-color: var(--console);
+  color: var(--song);
+  font: 700 max(calc(var(--note) * 0.72), 0.7rem) / 1 var(--font-sans);
+}
+
+.struck { background-image: linear-gradient(135deg, transparent calc(50% - 0.7px), #fbf1dcb0 0 calc(50% + 0.7px), transparent 0) }
+.ruling.wrong { background-color: #d31c1c; color: white; box-shadow: 0 0 0 1px white }
+.square > .ruling { --note: min(27cqw, 1.3rem); position: absolute; top: 2px; right: 2px }
+
 .placed { display: grid }
 .record { width: var(--disc); height: var(--disc); border-radius: 50%; animation: land 0.25s; transition: scale 0.4s }
 .sounding .record { scale: 1.4; box-shadow: 0 0 1.5rem var(--song); transition-duration: 0.05s }

@@ -1,12 +1,13 @@
 // The grid of positions by week, with the songs' lines behind it.
 import ./artwork { Record }
-import ./board { Cell }
-import ./chart { week_count }
+import ./board { Cell, Mark }
+import ./chart { Song, week_count }
 import ./countdown
 import ./game
 import ./keyboard
 import ./lines { cell_size, moves_on }
 import ./options { Spot }
+import ./rulings { Ruling }
 import ./singles { letter_of }
 
 pub view Grid() {
@@ -57,6 +58,7 @@ view Lines() {
 view Square(cell: Cell, edit tab_stop: Cell) {
   live song = game.board.song_at(cell)
   live notes = game.board.notes_at(cell)
+  live strikes = game.board.strikes_at(cell)
 
   <button
     id={keyboard.id_of(cell)}
@@ -78,28 +80,42 @@ view Square(cell: Cell, edit tab_stop: Cell) {
         <Record song={song} class="record"/>
         <span class="caption">{game.title_of(song)}</span>
       </span>
-    } else if @notes.is_empty() {
+      if @strikes.has(song) { <Letter ruling={Mark { cell, song }.strike()}/> }
+    } else if @notes.is_empty() and @strikes.is_empty() {
       <span class="socket">
         if game.tool == :pen and game.held is some(held) {
           <Record song={held} class="preview song-{held}"/>
         }
       </span>
     } else {
-      <span class="notes" class.crowded={@notes.size > 6}>
+      <span class="notes" class.crowded={@notes.size + @strikes.size > 6}>
         for song in @notes {
           <span class="note song-{song}" class.held={game.held == song}>{letter_of(song)}</span>
         }
+        for song in @strikes { <Letter ruling={Mark { cell, song }.strike()}/> }
       </span>
     }
   </button>
 }
 
-fn contents(cell: Cell) -> Text {
-  if game.board.song_at(cell) is some(song) { return game.title_of(song) }
-  notes = game.board.notes_at(cell)
-  if notes.is_empty() {
-    "empty"
-  } else {
-    "maybe {notes.map(song => game.title_of(song)).join(" or ")}"
-  }
+view Letter(ruling: Ruling) {
+  <span
+    class="ruling song-{ruling.song}"
+    class.struck={ruling.kind is :struck(_)}
+    class.wrong={game.clashes.has(ruling)}
+  >
+    {letter_of(ruling.song)}
+  </span>
 }
+
+fn contents(cell: Cell) -> Text {
+  (notes, strikes) = (game.board.notes_at(cell), game.board.strikes_at(cell))
+  if game.board.song_at(cell) is some(song) {
+    return game.title_of(song) + if strikes.has(song) { ", against your strike" } else { "" }
+  }
+
+  guesses = if notes.is_empty() { "empty" } else { "maybe {titles_of(notes).join(" or ")}" }
+  if strikes.is_empty() { guesses } else { "{guesses}; struck: {titles_of(strikes).join(", ")}" }
+}
+
+fn titles_of(songs: [Song]) -> List<Text> { songs.map(song => game.title_of(song)) }

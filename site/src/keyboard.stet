@@ -5,10 +5,11 @@ import ./chart { Song, week_count }
 import ./game
 import ./singles { letter_of }
 
-pub type Command = pencil | hint | undo | redo
+pub type Command = pencil | strike | hint | undo | redo
 
 pub const commands: List<shortcuts.Command<Command>> = [
   shortcuts.Command { id: Command.pencil, label: "Pencil on or off", keys: "p" },
+  shortcuts.Command { id: Command.strike, label: "Strike on or off", keys: "x" },
   shortcuts.Command { id: Command.hint, label: "Hint", keys: "?" },
   shortcuts.Command { id: Command.undo, label: "Undo", keys: "mod+z" },
   shortcuts.Command { id: Command.redo, label: "Redo", keys: "mod+shift+z" },
@@ -21,6 +22,7 @@ pub fn press_anywhere(event: KeyEvent) {
   if song_typed(event) is some(song) { return game.pick_up(song) }
   match @listener.press(event, commands) {
     some(:pencil) => game.choose(if game.tool == :pencil { :pen } else { :pencil })
+    some(:strike) => game.choose(if game.tool == :strike { :pen } else { :strike })
     some(:hint) => game.ask_for_hint()
     some(:undo) => game.undo_move()
     some(:redo) => game.redo_move()

@@ -23,6 +23,17 @@ pub fn fill_in(tab: BrowserTab, weeks: Str) {
   }
 }
 
+// Makes or removes a strike for each letter, and goes back to placing records.
+pub fn strike(tab: BrowserTab, letters: Str, week: Int, position: Int) {
+  tab.click("Strike")
+  for letter in letters.bytes {
+    pick_up(tab, letter)
+    tab.click(square(week, position))
+  }
+
+  tab.click("Place")
+}
+
 // The records that are drawn, spelled the same way.
 pub fn drawn(tab: BrowserTab) -> Text {
   positions = tab.count(css("[role=rowheader]"))

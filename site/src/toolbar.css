@@ -6,6 +6,7 @@
 @media (max-width: 30rem) {
   .toolbar { gap: 0 }
   .segmented { margin-right: 0.1rem }
-  .segmented button { padding-inline: 0.5rem }
+  .segmented button, .hint { padding-inline: 1.5vw; font-size: min(0.875rem, 3.6vw) }
+  .icon { flex: 0 1 2.25rem; min-width: 0; padding: 0 }
   button:not(.icon) :global(svg) { display: none }
 }

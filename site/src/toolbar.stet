@@ -7,6 +7,7 @@ pub view Toolbar() {
     <div class="segmented" role="group" aria-label="Tool">
       <ToolButton tool={:pen}><Icon name={icons.disc_3}/>"Place"</ToolButton>
       <ToolButton tool={:pencil}><Icon name={icons.pencil}/>"Pencil"</ToolButton>
+      <ToolButton tool={:strike}><Icon name={icons.slash}/>"Strike"</ToolButton>
       <ToolButton tool={:eraser}><Icon name={icons.eraser}/>"Erase"</ToolButton>
     </div>
     <IconButton label="Undo" disabled={not game.history.can_undo()} on.click={game.undo_move()}>
