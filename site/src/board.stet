@@ -181,7 +181,9 @@ pub fn Board.withdraw(edit self, ruling: Ruling) {
 
 // The songs that have this kind of ruling in this week.
 pub fn Board.songs_ruled(self, week: Week, kind: Kind) -> List<Song> {
-  claim every song: Song { result.has(song) == @rulings.has(Ruling { song, week, kind }) }
+  claim every song: Song {
+    result.has(song) == @rulings.has(Ruling { song, week, kind })
+  }
 
   var songs = List<Song>()
   for song in 0..max_songs {
@@ -194,8 +196,9 @@ pub fn Board.songs_ruled(self, week: Week, kind: Kind) -> List<Song> {
 // A record covers its square's strikes, but for one that it goes against.
 pub fn Board.strikes_at(self, cell: Cell) -> List<Song> {
   claim every song: Song {
-    result.has(song) == (@rulings.has(Mark { cell, song }.strike())
-      and (@song_at(cell) is none or @song_at(cell) == song))
+    result.has(song)
+      == (@rulings.has(Mark { cell, song }.strike())
+        and (@song_at(cell) is none or @song_at(cell) == song))
   }
 
   placed = @song_at(cell)

@@ -52,7 +52,9 @@ fn trouble() -> Text? {
   if game.notice is not none { return game.notice }
   var warnings = List<Text>()
   if game.comebacks.first() is some(spot) {
-    warnings.push("{game.title_of(spot.song)} is back in week {spot.week + 1}, but a song that drops out never returns.")
+    warnings.push(
+      "{game.title_of(spot.song)} is back in week {spot.week + 1}, but a song that drops out never returns."
+    )
   }
 
   if game.clashes.min_by(ruling => ruling.week) is some(ruling) {

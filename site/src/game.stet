@@ -2,15 +2,18 @@
 import extra/undo
 import widgets/dialog
 import ./board { Board, Cell, Mark }
-import ./chart { Song, week_count }
+import ./chart { Song, Week, week_count }
 import ./hints { Hint, find_hint }
 import ./maker { make_puzzle }
-import ./rulings { Ruling }
+import ./rulings { Kind, Ruling }
 import ./shelf
 import ./singles { singles_on }
 import ./tapes { Tape }
 
 pub type Tool = pen | pencil | strike | eraser
+
+// What the player can choose on the chart. Each week has a tray for its Ins, and one for its Outs.
+pub type Target = square(cell: Cell) | tray(week: Week, kind: Kind)
 
 // The record that the player has picked up.
 pub var held: Song? = none
@@ -74,12 +77,16 @@ pub fn start_drag(song: Song) {
 pub fn end_drag() { @is_dragging = false }
 
 // A file or some text can be dropped too, and that mustn't place the record that's in hand.
-pub fn drop_on(cell: Cell) {
+pub fn drop_on(target: Target) {
   song = @held else return
-  is_there_already = @board.song_at(cell) == song
-    or (@tool == :pencil and @board.notes_at(cell).has(song))
-    or (@tool == :strike and @board.strikes_at(cell).has(song))
-  if @is_dragging and not is_there_already { use(@tool, cell) }
+  is_there_already = match target {
+    :square(cell) => @board.song_at(cell) == song
+      or (@tool == :pencil and @board.notes_at(cell).has(song))
+      or (@tool == :strike and @board.strikes_at(cell).has(song))
+    :tray(week, kind) => @board.rulings.has(Ruling { song, week, kind })
+  }
+
+  if @is_dragging and not is_there_already { use(@tool, target) }
 }
 
 pub fn choose(tool: Tool) {
@@ -88,24 +95,28 @@ pub fn choose(tool: Tool) {
 }
 
 // With an empty hand, or on a restored chart, a click picks up the cell's record.
-pub fn click(tool: Tool, cell: Cell) {
+pub fn click(tool: Tool, target: Target) {
   if @is_solved or (@held is none and tool != :eraser) {
-    if @board.song_at(cell) is some(song) { return toggle_held(song) }
+    if target is :square(cell) and @board.song_at(cell) is some(song) { return toggle_held(song) }
     @notice = "Pick up a record first, from the row above the chart."
     return
   }
 
-  use(tool, cell)
+  use(tool, target)
 }
 
-pub fn use(tool: Tool, cell: Cell) {
+pub fn use(tool: Tool, target: Target) {
   if @is_solved { return }
-  match (tool, @held) {
-    (:pen, some(song)) => toggle_record(Mark { cell, song })
-    (:pencil, some(song)) => toggle_note(Mark { cell, song })
-    (:strike, some(song)) => toggle_strike(Mark { cell, song })
-    (:eraser, _) => change(it => it.erase(cell))
-    (_, none) => panic("only the eraser works with no record in hand")
+  match (target, tool, @held) {
+    (:square(cell), :pen, some(song)) => toggle_record(Mark { cell, song })
+    (:square(cell), :pencil, some(song)) => toggle_note(Mark { cell, song })
+    (:square(cell), :strike, some(song)) => toggle_strike(Mark { cell, song })
+    (:square(cell), :eraser, _) => change(it => it.erase(cell))
+    (:tray(week, kind), :eraser, _) => change(it => {
+      for song in it.songs_ruled(week, kind) { it.withdraw(Ruling { song, week, kind }) }
+    })
+    (:tray(week, kind), _, some(song)) => toggle_ruling(Ruling { song, week, kind })
+    (_, _, none) => panic("only the eraser works with no record in hand")
   }
 }
 

@@ -1,6 +1,7 @@
 .chart {
   --rail: 2.75rem;
   --heading: 2.1rem;
+  --tray: 1.9rem;
   position: relative;
   flex: 1;
   overflow: hidden;
@@ -35,7 +36,7 @@
   top: var(--heading);
   left: var(--rail);
   width: calc(100% - var(--rail));
-  height: calc(100% - var(--heading));
+  height: calc(100% - var(--heading) - 2 * var(--tray));
 }
 
 .lines path {
@@ -64,9 +65,32 @@
   touch-action: manipulation;
 }
 
-.square:hover, .square:focus { background: #ffffff10 }
-.square.hinted { background: #ffb43a1f; box-shadow: inset 0 0 0 2px var(--lamp) }
-.square.wrong { background: #ff5d5d26; box-shadow: inset 0 0 0 2px var(--alarm) }
+.trays { height: var(--tray); background: #0003; box-shadow: inset 0 1px #ffffff12 }
+.positions + .trays { box-shadow: inset 0 1px #ffffff38 }
+.label { display: grid; place-items: center; font-size: 0.72rem; font-weight: 800; color: var(--faded) }
+
+.tray {
+  --note: min(21cqw, 68cqh);
+  display: flex;
+  flex-wrap: wrap;
+  place-content: center;
+  gap: 1px;
+  width: 100%;
+  height: 100%;
+  min-height: 0;
+  padding: 0 3cqw;
+  border-radius: 6px;
+  outline-offset: -2px;
+  touch-action: manipulation;
+}
+
+/* These go on one line or on two, whichever leaves them larger. */
+.tray.crowded { --note: max(min(92cqw / var(--count) - 1px, 68cqh), min(184cqw / (var(--count) + 1) - 1px, 43cqh)) }
+.tray .ruling { min-height: 43cqh }
+
+:is(.square, .tray):is(:hover, :focus) { background: #ffffff10 }
+:is(.square, .tray).hinted { background: #ffb43a1f; box-shadow: inset 0 0 0 2px var(--lamp) }
+:is(.square, .tray).wrong { background: #ff5d5d26; box-shadow: inset 0 0 0 2px var(--alarm) }
 
 .socket { width: var(--disc); height: var(--disc); border: 2px dashed #ffffff26; border-radius: 50% }
 .preview { display: none; width: 100%; height: 100%; opacity: 0.45 }
@@ -84,7 +108,7 @@
   max-width: calc(var(--note) * 3.6);
 }
 
-.notes.crowded { --note: min(22cqw, 30cqh, 1.5rem); max-width: calc(var(--note) * 4.6) }
+.notes.crowded { --note: max(min(23cqw, 30cqh, 1.5rem), min(18cqw, 44cqh, 1.5rem)); max-width: calc(var(--note) * 5.6) }
 
 .note {
   display: grid;
@@ -100,7 +124,7 @@
 
 .note.held { background: var(--song); color: var(--ink) }
 
-/* A note is a slanted letter in a ring. A ruling is upright and square, and a strike is slashed. */
+/* A note is a slanted letter in a ring. A ruling is upright: slashed, solid or hollow. */
 .ruling {
   display: grid;
   place-items: center;
@@ -109,10 +133,12 @@
   border-radius: 2px;
   background-color: var(--console);
   color: var(--song);
-  font: 700 max(calc(var(--note) * 0.72), 0.7rem) / 1 var(--font-sans);
+  font: 700 max(calc(var(--note) * 0.72), min(var(--note), 0.75rem)) / 1 var(--font-sans);
 }
 
-.struck { background-image: linear-gradient(135deg, transparent calc(50% - 0.7px), #fbf1dcb0 0 calc(50% + 0.7px), transparent 0) }
+.struck { background-image: linear-gradient(135deg, transparent calc(50% - 1.1px), #fbf1dcd0, transparent calc(50% + 1.1px)) }
+.ruled-in { background-color: var(--song); color: var(--ink) }
+.ruled-out { box-shadow: inset 0 0 0 1px color-mix(in srgb, var(--song) 55%, transparent) }
 .ruling.wrong { background-color: #d31c1c; color: white; box-shadow: 0 0 0 1px white }
 .square > .ruling { --note: min(27cqw, 1.3rem); position: absolute; top: 2px; right: 2px }
 
@@ -149,6 +175,6 @@
   .chart { --rail: 1.5rem; --heading: 1.5rem; --line: 5px; flex: none }
   [role="grid"] { position: relative }
   [role="rowheader"] { font-size: 1rem }
-  .weeks { font-size: 0.62rem; letter-spacing: 0.02em }
+  .weeks, .label { font-size: 0.62rem; letter-spacing: 0.02em }
   .positions { flex: none; height: 2.6rem }
 }

@@ -3,16 +3,16 @@ import ./artwork { Record }
 import ./board { Cell, Mark }
 import ./chart { Song, week_count }
 import ./countdown
-import ./game
+import ./game { Target }
 import ./keyboard
 import ./lines { cell_size, moves_on }
 import ./options { Spot }
-import ./rulings { Ruling }
+import ./rulings { Kind, Ruling }
 import ./singles { letter_of }
 
 pub view Grid() {
-  // The Tab key stops at just one square, and the arrow keys reach the rest.
-  var tab_stop = Cell { week: 0, position: 1 }
+  // The Tab key stops at just one square or tray, and the arrow keys reach the rest.
+  var tab_stop = Target.square(Cell { week: 0, position: 1 })
 
   <div class="chart" class.solved={game.is_solved}>
     <Lines/>
@@ -33,6 +33,8 @@ pub view Grid() {
           }
         </div>
       }
+      <Trays label="In" kind={:ruled_in} tab_stop={edit @tab_stop}/>
+      <Trays label="Out" kind={:ruled_out} tab_stop={edit @tab_stop}/>
     </div>
   </div>
 }
@@ -55,25 +57,35 @@ view Lines() {
   </svg>
 }
 
-view Square(cell: Cell, edit tab_stop: Cell) {
+view Control(target: Target, edit tab_stop: Target, children: view(), ...button) {
+  <button
+    id={keyboard.id_of(target)}
+    tabindex={if @tab_stop == target { 0 } else { -1 }}
+    on.focus={@tab_stop = target}
+    on.keydown={keyboard.press_in(target, event)}
+    on.click={game.click(game.tool, target)}
+    on.dragover.prevent={}
+    on.drop.prevent={game.drop_on(target)}
+    ...
+  >
+    children()
+  </button>
+}
+
+view Square(cell: Cell, edit tab_stop: Target) {
   live song = game.board.song_at(cell)
   live notes = game.board.notes_at(cell)
   live strikes = game.board.strikes_at(cell)
 
-  <button
-    id={keyboard.id_of(cell)}
+  <Control
+    target={:square(cell)}
+    tab_stop={edit @tab_stop}
     class="plain square"
     class.hinted={game.hint?.cell() == cell}
     class.sounding={countdown.sounding == cell}
     class.wrong={@song is some(song) and game.comebacks.has(Spot { song, week: cell.week })}
     aria-label="Week {cell.week + 1}, number {cell.position}: {contents(cell)}"
-    tabindex={if @tab_stop == cell { 0 } else { -1 }}
-    on.focus={@tab_stop = cell}
-    on.keydown={keyboard.press_in(cell, event)}
-    on.click={game.click(game.tool, cell)}
-    on.dragover.prevent={}
-    on.drop.prevent={game.drop_on(cell)}
-    on.contextmenu.prevent={game.click(:pencil, cell)}
+    on.contextmenu.prevent={game.click(:pencil, :square(cell))}
   >
     if @song is some(song) {
       <span key={song} class="placed song-{song}" class.held={game.held == song}>
@@ -95,17 +107,57 @@ view Square(cell: Cell, edit tab_stop: Cell) {
         for song in @strikes { <Letter ruling={Mark { cell, song }.strike()}/> }
       </span>
     }
-  </button>
+  </Control>
+}
+
+view Trays(label: Str, kind: Kind, edit tab_stop: Target) {
+  <div role="row" class="trays">
+    <span role="gridcell" class="label">{label}</span>
+    for week in 0..week_count {
+      rulings = game.board.songs_ruled(week, kind).map(song => Ruling { song, week, kind })
+      <div role="gridcell">
+        <Control
+          target={:tray(week, kind)}
+          tab_stop={edit @tab_stop}
+          class="plain tray"
+          class.crowded={rulings.size > 4}
+          style.--count={rulings.size}
+          class.wrong={rulings.any(ruling => fault_in(ruling) is not none)}
+          aria-label="Week {week + 1}, {label}: {spoken(rulings)}"
+        >
+          for ruling in rulings key ruling.song { <Letter ruling={ruling}/> }
+        </Control>
+      </div>
+    }
+  </div>
 }
 
 view Letter(ruling: Ruling) {
   <span
     class="ruling song-{ruling.song}"
     class.struck={ruling.kind is :struck(_)}
-    class.wrong={game.clashes.has(ruling)}
+    class.ruled-in={ruling.kind == :ruled_in}
+    class.ruled-out={ruling.kind == :ruled_out}
+    class.wrong={fault_in(ruling) is not none}
   >
     {letter_of(ruling.song)}
   </span>
+}
+
+// Why a ruling is red, in words for those who can't see that.
+fn fault_in(ruling: Ruling) -> Text? {
+  if game.clashes.has(ruling) { return "against your records" }
+  is_back = game.comebacks.has(Spot { song: ruling.song, week: ruling.week })
+  if is_back and ruling.kind == :ruled_in { "back after dropping out" } else { none }
+}
+
+fn spoken(rulings: [Ruling]) -> Text {
+  if rulings.is_empty() { return "none" }
+  rulings
+    .map(ruling => {
+      game.title_of(ruling.song) + if fault_in(ruling) is some(fault) { " ({fault})" } else { "" }
+    })
+    .join(", ")
 }
 
 fn contents(cell: Cell) -> Text {

@@ -1,5 +1,7 @@
+import json
 import test_tabs { BrowserTab, css, open_tab }
-import ./player { coach, drawn, fill_in, pick_up, square, strike }
+import ./player { coach, drawn, fill_in, first_answer, pick_up, rule, square, strike, tray }
+import ./samples { a, board_from, mark, ruled_in, ruled_out }
 
 with test_tabs
 
@@ -65,4 +67,160 @@ test "a record in a struck square turns the strike red, until one of them is tak
   expect coach(tab) == "That square already has Deckchair Days."
   strike(tab, "D", 3, 3)
   expect strikes(tab) == "" and drawn(tab) == ".... .... ..D. .... .... ...."
+}
+
+test "an In or an Out is made and removed by a click, a tap or a key, and is read out" {
+  tab = open_tab("/")
+  (way, (side, label)) = (each("click", "tap", "key"), each(("in", "In"), ("out", "Out")))
+  pick_up(tab, 'C')
+  for contents in ["Chlorine Kiss", "none"] {
+    match way {
+      "click" => tab.click(tray(side, 2))
+      "tap" => tab.tap(tray(side, 2))
+      else => tab.press_in(tray(side, 2), "c")
+    }
+
+    expect tab.name_of(tray(side, 2)) == "Week 2, {label}: {contents}"
+  }
+}
+
+test "the arrows reach the trays, and Backspace clears just one" {
+  tab = open_tab("/")
+  tab.focus(square(1, 4))
+  for key in "down left a b right c down down d e up left down f".words() { tab.press(key) }
+  tab.reload()
+  expect tab.texts(css(".ruled-in")).join("") == "ABC"
+  expect tab.texts(css(".ruled-out")).join("") == "FDE"
+  tab.press_in(tray("out", 2), "backspace")
+  expect tab.texts(css(".ruling")).join("") == "ABCF"
+  for key in ["up", "up"] { tab.press(key) }
+  expect tab.is_focused(square(2, 4)) and drawn(tab) == blank
+}
+
+test "a record that's dropped on a tray is ruled, and dropping it again leaves it" {
+  tab = open_tab("/")
+  for _ in 0..2 {
+    tab.drag("Pick up Echo Motel", tray("out", 1))
+    expect tab.texts(css("#out-1 .ruling")) == ["E"]
+  }
+}
+
+test "an In and an Out tick a remark, and an In replaces an Out in one move" {
+  tab = open_tab("/")
+  dropped: List<Text> = ["Hankies out. Foam Party Blues has just dropped off the chart."]
+  rule(tab, "F", "in", 2)
+  rule(tab, "F", "out", 3)
+  expect tab.texts(css(".kept")) == dropped and tab.count(css(".remark.open")) == 13
+  rule(tab, "F", "in", 3)
+  expect tab.count(css(".ruled-out")) == 0 and tab.texts(css(".broken")) == dropped
+  tab.click("Undo")
+  expect tab.texts(css("#in-3 .ruling")) == [] and tab.texts(css("#out-3 .ruling")) == ["F"]
+  expect tab.texts(css(".kept")) == dropped
+  tab.click("Redo")
+  expect tab.texts(css(".broken")) == dropped
+}
+
+test "an Out gives a record a tail, and a later In or record is a return" {
+  tab = open_tab("/")
+  warning = "Foam Party Blues is back in week 5, but a song that drops out never returns."
+  fill_in(tab, ".... ...F")
+  rule(tab, "F", "out", 3)
+  expect tab.attribute(css(".lines .tail"), "d") == "M150 350C200 350 192 350 192 400"
+  rule(tab, "F", "in", 5)
+  expect tab.texts(css(".ruling.wrong")) == ["F"] and coach(tab) == warning
+  expect tab.name_of(tray("in", 5)) == "Week 5, In: Foam Party Blues (back after dropping out)"
+  expect tab.count(css(".broken")) == 0
+  rule(tab, "F", "in", 5)
+  fill_in(tab, ".... .... .... .... F...")
+  expect tab.attribute(css(".wrong"), "id") == "cell-5-1" and coach(tab) == warning
+}
+
+test "an Out hides its song's notes, and the pencil says why it can't go there" {
+  tab = open_tab("/")
+  tab.click("Pencil")
+  fill_in(tab, ".C..")
+  rule(tab, "C", "out", 1)
+  expect tab.count(css(".note")) == 0
+  fill_in(tab, "..C.")
+  expect coach(tab) == "You've ruled Chlorine Kiss Out for week 1."
+  rule(tab, "C", "out", 1)
+  expect tab.texts(css("#cell-1-2 .note")) == ["C"] and tab.count(css(".note")) == 1
+  empty = open_tab("/", browser: "another")
+  for each_tab in [tab, empty] { each_tab.click("Hint") }
+  expect coach(tab) == coach(empty) and tab.texts(css(".cited")) == empty.texts(css(".cited"))
+}
+
+test "an Out that the records go against is red, counts for nothing, and doesn't stop a win" {
+  tab = open_tab("/")
+  rule(tab, "B", "out", 2)
+  strike(tab, "B", 1, 1)
+  fill_in(tab, ".... B... B...")
+  expect tab.texts(css(".ruling.wrong")) == ["B"]
+  expect tab.name_of(tray("out", 2)) == "Week 2, Out: Barefoot Radar (against your records)"
+  expect coach(tab) == "Your records go against the Out for Barefoot Radar in week 2."
+  expect tab.texts(css(".kept")) == ["A second straight week at number one for Barefoot Radar."]
+  fill_in(tab, "DBFE .EDF .EDA BDEC BEDC BDEC")
+  expect drawn(tab) == first_answer and coach(tab) == "The chart is restored!"
+  rule(tab, "A", "in", 1)
+  expect tab.count(css(".ruling")) == 0
+  tab.click("Undo")
+  expect tab.texts(css(".ruled-out")) == ["B"]
+}
+
+test "filling a week without an In song is a clash, which is named along with a return" {
+  tab = open_tab("/")
+  rule(tab, "A", "in", 2)
+  fill_in(tab, "A... BED. A...")
+  expect tab.count(css(".wrong")) == 0
+  fill_in(tab, ".... ...F")
+  expect tab.texts(css(".ruling.wrong")) == ["A"]
+  expect coach(tab)
+    == "Arcade Angel is back in week 3, but a song that drops out never returns. "
+      + "Your records go against the In for Arcade Angel in week 2."
+}
+
+// Opens Midnight tape 1 with so many songs In each week and the rest Out, and a full first square.
+fn open_crowded(ins: [Int]) -> BrowserTab {
+  var board = board_from("")
+  board.toggle_note(mark(a, 0, 1))
+  for song in 0..10 {
+    if song != a { board.make(mark(song, 0, 1).strike()) }
+    for week, count in ins {
+      board.make(if song < count { ruled_in(song, week) } else { ruled_out(song, week) })
+    }
+  }
+
+  tab = open_tab("/?show=midnight&tape=1")
+  draft = `{"tape":{"show":"midnight"},"board":` + json.encode(board) + `}`
+  tab.store(:local, "shelf", `{"drafts":[` + draft + `]}`)
+  tab
+}
+
+test "a crowded chart has room for every letter, and the whole desk is in view" {
+  set_time_limit(120s)
+  tab = open_crowded(each([6, 6, 6, 6, 6, 6], [10, 9, 8, 7, 5, 0]))
+  (width, height) = each((1366, 768), (390, 800))
+  tab.resize(width, height)
+  expect tab.count(css(".ruling")) == 69 and tab.texts(css(".note")) == ["A"]
+  expect not tab.overflows_horizontally(css("html"))
+  for part in [".crate", ".chart", ".toolbar", ".coach"] {
+    box = tab.bounding_box(css(part))
+    expect 0.0 <= box.y and box.y + box.height <= F64(height)
+  }
+
+  var ids: List<Text> = ["cell-1-1"]
+  for week in 1..=6 { ids += ["in-{week}", "out-{week}"] }
+  for id in ids {
+    around = tab.bounding_box(css("#{id}"))
+    letters = tab.texts(css("#{id} :is(.ruling, .note)"))
+      .map(letter => tab.bounding_box(css("#{id} :is(.ruling, .note)", text: letter)))
+    for index, box in letters {
+      expect box.width >= 8.5 and box.height >= 12.0
+      expect around.x <= box.x and box.x + box.width <= around.x + around.width
+      expect around.y <= box.y and box.y + box.height <= around.y + around.height
+      for earlier in letters[..index] {
+        expect earlier.x + earlier.width <= box.x or earlier.y + earlier.height <= box.y
+      }
+    }
+  }
 }

@@ -1,8 +1,8 @@
 // Playing with the keys.
 import widgets/shortcuts
 import ./board { Cell }
-import ./chart { Song, week_count }
-import ./game
+import ./chart { Song, Week, week_count }
+import ./game { Target }
 import ./singles { letter_of }
 
 pub type Command = pencil | strike | hint | undo | redo
@@ -30,17 +30,17 @@ pub fn press_anywhere(event: KeyEvent) {
   }
 }
 
-pub fn press_in(cell: Cell, event: KeyEvent) {
+pub fn press_in(target: Target, event: KeyEvent) {
   if has_modifier(event) or is_unwanted_repeat(event) { return }
   match event.key {
-    "ArrowLeft" => focus_square(cell.week - 1, cell.position)
-    "ArrowRight" => focus_square(cell.week + 1, cell.position)
-    "ArrowUp" => focus_square(cell.week, cell.position - 1)
-    "ArrowDown" => focus_square(cell.week, cell.position + 1)
-    "Backspace" | "Delete" => game.use(:eraser, cell)
+    "ArrowLeft" => move_focus(target, -1, 0)
+    "ArrowRight" => move_focus(target, 1, 0)
+    "ArrowUp" => move_focus(target, 0, -1)
+    "ArrowDown" => move_focus(target, 0, 1)
+    "Backspace" | "Delete" => game.use(:eraser, target)
     else => {
       game.pick_up(song_typed(event) else return)
-      game.use(if event.shift { :pencil } else { game.tool }, cell)
+      game.use(if event.shift { :pencil } else { game.tool }, target)
     }
   }
 
@@ -48,13 +48,27 @@ pub fn press_in(cell: Cell, event: KeyEvent) {
   event.stop_propagation()
 }
 
-pub fn id_of(cell: Cell) -> HtmlName { "cell-{cell.week + 1}-{cell.position}" }
+pub fn id_of(target: Target) -> HtmlName {
+  match target {
+    :square(cell) => "cell-{cell.week + 1}-{cell.position}"
+    :tray(week, :ruled_in) => "in-{week + 1}"
+    :tray(week, _) => "out-{week + 1}"
+  }
+}
 
 // The focus stops at the edges of the grid.
-fn focus_square(week: Int, position: Int) {
-  if 0 <= week < week_count and 1 <= position <= game.shape.positions {
-    Window.focus(id_of(Cell { week, position }))
+fn move_focus(from: Target, across: Int, down: Int) {
+  for week in 0..week_count {
+    row = column_of(week).find(from) else continue
+    column = column_of(Week.of(week + across) else return)
+    Window.focus(id_of(column.get(row + down) else return))
   }
+}
+
+// A week's squares and trays, from the top down.
+fn column_of(week: Week) -> List<Target> {
+  List.filled_by(game.shape.positions, row => Target.square(Cell { week, position: row + 1 }))
+    + [Target.tray(week, :ruled_in), :tray(week, :ruled_out)]
 }
 
 fn has_modifier(event: KeyEvent) -> Bool { event.ctrl or event.meta or event.alt }

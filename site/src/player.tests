@@ -7,6 +7,9 @@ pub const first_answer = "DBFE BEDF BEDA BDEC BEDC BDEC"
 
 pub fn square(week: Int, position: Int) -> Text { css("#cell-{week}-{position}") }
 
+// The side is "in" or "out".
+pub fn tray(side: Str, week: Int) -> Text { css("#{side}-{week}") }
+
 pub fn pick_up(tab: BrowserTab, letter: u8) {
   sleeve = css(".crate .song-{letter - 'A'}")
   if tab.attribute(sleeve, "aria-pressed") != "true" { tab.click(sleeve) }
@@ -32,6 +35,14 @@ pub fn strike(tab: BrowserTab, letters: Str, week: Int, position: Int) {
   }
 
   tab.click("Place")
+}
+
+// Makes or removes an In or an Out for each letter.
+pub fn rule(tab: BrowserTab, letters: Str, side: Str, week: Int) {
+  for letter in letters.bytes {
+    pick_up(tab, letter)
+    tab.click(tray(side, week))
+  }
 }
 
 // The records that are drawn, spelled the same way.
