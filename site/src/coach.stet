@@ -1,4 +1,5 @@
 // The line under the chart, which says what to do or what has gone wrong.
+import ./board { Cell }
 import ./game
 import ./hints { Hint }
 import ./rulings { Ruling }
@@ -18,7 +19,7 @@ pub view Coach() {
     </p>
     if @hint is some(hint) {
       <button class="small" on.click={game.follow_hint()}>
-        if hint is :mistake(_) { "Take it off" } else { "Reveal it" }
+        if hint is :mistake(_) | :wrong_ruling(_) { "Take it off" } else { "Reveal it" }
       </button>
     } else if game.verdicts.find(:broken) is some(index) {
       <button class="small" on.click={Window.scroll_into_view("remark-{index}")}>
@@ -29,22 +30,24 @@ pub view Coach() {
 }
 
 fn explain(hint: Hint) -> Text {
-  square = "number {hint.cell().position} in week {hint.cell().week + 1}"
   match hint {
-    :mistake(record) => "{game.title_of(record.song)} wasn't {square}."
-    :step(_, []) => "The chart's own rules leave just one song for {square}."
-    :step(_, [_]) => "Your chart and the highlighted remark are enough to settle {square}."
-    :step(_, clues) =>
-      "Your chart and the {clues.size} highlighted remarks are enough to settle {square}."
+    :mistake(record) => "{game.title_of(record.song)} wasn't {square_name(record.cell)}."
+    :wrong_ruling(ruling) => "Your {ruling_name(ruling)} is wrong."
+    :step(record, []) => "The chart's own rules leave just one song for {square_name(record.cell)}."
+    :step(record, [_]) =>
+      "Your chart and the highlighted remark are enough to settle {square_name(record.cell)}."
+    :step(record, clues) => "Your chart and the {clues.size} highlighted remarks are enough to settle {square_name(record.cell)}."
   }
 }
 
-fn name_of(ruling: Ruling) -> Text {
+fn square_name(cell: Cell) -> Text { "number {cell.position} in week {cell.week + 1}" }
+
+fn ruling_name(ruling: Ruling) -> Text {
   (title, week) = (game.title_of(ruling.song), ruling.week + 1)
   match ruling.kind {
-    :struck(position) => "the strike for {title} at number {position} in week {week}"
-    :ruled_in => "the In for {title} in week {week}"
-    :ruled_out => "the Out for {title} in week {week}"
+    :struck(position) => "strike for {title} at number {position} in week {week}"
+    :ruled_in => "In for {title} in week {week}"
+    :ruled_out => "Out for {title} in week {week}"
   }
 }
 
@@ -58,7 +61,7 @@ fn trouble() -> Text? {
   }
 
   if game.clashes.min_by(ruling => ruling.week) is some(ruling) {
-    warnings.push("Your records go against {name_of(ruling)}.")
+    warnings.push("Your records go against the {ruling_name(ruling)}.")
   }
 
   if not warnings.is_empty() { return warnings.join(" ") }

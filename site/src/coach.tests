@@ -1,5 +1,5 @@
 import test_tabs { css, open_tab, wait }
-import ./player { coach, drawn, fill_in, first_answer }
+import ./player { coach, drawn, fill_in, first_answer, rule, strike }
 
 with test_tabs
 
@@ -23,6 +23,43 @@ test "a hint finds a mistake that no single remark shows" {
   expect coach(tab) == "Arcade Angel wasn't number 3 in week 1."
   tab.click("Take it off")
   expect drawn(tab).starts_with("D...")
+}
+
+test "a hint reports a wrong strike, once there's no wrong record" {
+  tab = open_tab("/")
+  strike(tab, "D", 3, 3)
+  expect tab.texts(css(".broken")) == ["At number three, turn it up for Deckchair Days."]
+  tab.click("Hint")
+  expect coach(tab) == "Your strike for Deckchair Days at number 3 in week 3 is wrong."
+  expect tab.attribute(css(".hinted"), "id") == "cell-3-3"
+  tab.click("Take it off")
+  expect tab.count(css(".ruling, .placed")) == 0 and tab.is_disabled("Start over")
+  tab.click("Undo")
+  fill_in(tab, "A...")
+  tab.click("Hint")
+  expect coach(tab) == "Arcade Angel wasn't number 1 in week 1."
+}
+
+test "a hint takes off a wrong In or Out, and leaves the right one beside it" {
+  tab = open_tab("/")
+  (side, label, left) =
+    each(("in", "In for Arcade Angel", "B"), ("out", "Out for Barefoot Radar", "A"))
+  rule(tab, "AB", side, 1)
+  tab.click("Hint")
+  expect coach(tab) == "Your {label} in week 1 is wrong."
+  expect tab.attribute(css(".hinted"), "id") == "{side}-1"
+  tab.click("Take it off")
+  expect tab.texts(css(".ruling")) == [left]
+}
+
+test "a hint goes when a ruling is made or removed" {
+  tab = open_tab("/")
+  for _ in 0..2 {
+    tab.click("Hint")
+    expect tab.is_visible("Reveal it")
+    rule(tab, "B", "in", 1)
+    expect not tab.is_visible("Reveal it")
+  }
 }
 
 test "a hint outlasts a pencil note, but not a change of tape" {

@@ -166,6 +166,7 @@ pub fn ask_for_hint() {
 pub fn follow_hint() {
   match @hint {
     some(:mistake(record)) => change(it => it.erase(record.cell))
+    some(:wrong_ruling(ruling)) => change(it => it.withdraw(ruling))
     some(:step(record, _)) => change(it => it.place(record))
     none => return
   }

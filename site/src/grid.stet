@@ -122,6 +122,7 @@ view Trays(label: Str, kind: Kind, edit tab_stop: Target) {
           class="plain tray"
           class.crowded={rulings.size > 4}
           style.--count={rulings.size}
+          class.hinted={game.hint is some(:wrong_ruling(wrong)) and rulings.has(wrong)}
           class.wrong={rulings.any(ruling => fault_in(ruling) is not none)}
           aria-label="Week {week + 1}, {label}: {spoken(rulings)}"
         >

@@ -4,14 +4,18 @@ import ./chart { Chart, Shape }
 import ./clues { Clue }
 import ./puzzle { Puzzle }
 import ./remarks { Remark }
+import ./rulings { Ruling }
 import ./solver { deduce, fits, owner_of }
 
 // A step's clues are enough to settle it, together with the records that are on the board.
-pub type Hint = mistake(record: Mark) | step(record: Mark, clues: List<Clue>)
+pub type Hint = mistake(record: Mark) | wrong_ruling(ruling: Ruling) | step(record: Mark, clues: List<Clue>)
 
-pub fn Hint.cell(self) -> Cell {
+// The square that the hint points to.
+pub fn Hint.cell(self) -> Cell? {
   match self {
     :mistake(record) | :step(record, _) => record.cell
+    :wrong_ruling(ruling) =>
+      if ruling.kind is :struck(position) { Cell { week: ruling.week, position } } else { none }
   }
 }
 
@@ -25,6 +29,13 @@ pub fn find_hint(puzzle: Puzzle, board: Board) -> Hint? {
   claim (result is some(:mistake(_))) == not board.agrees_with(puzzle.answer)
   claim if result is some(:mistake(record)) {
     board.records.has(record) and not record.is_right(puzzle.answer)
+  }
+
+  // A wrong ruling comes next, and likewise.
+  claim (result is some(:wrong_ruling(_))) == (board.agrees_with(puzzle.answer)
+    and any ruling in board.rulings { not ruling.is_right(puzzle.answer) })
+  claim if result is some(:wrong_ruling(ruling)) {
+    board.rulings.has(ruling) and not ruling.is_right(puzzle.answer)
   }
 
   claim if result is some(:step(record, clues)) {
@@ -45,13 +56,17 @@ pub fn find_hint(puzzle: Puzzle, board: Board) -> Hint? {
     return Hint.mistake(wrong)
   }
 
+  if board.rulings.first_where(ruling => not ruling.is_right(puzzle.answer)) is some(wrong) {
+    return Hint.wrong_ruling(wrong)
+  }
+
   clues = few_clues(board, puzzle.shape(), puzzle.clues)
   Hint.step(try next_record(board, puzzle.shape(), clues), clues)
 }
 
 spec fn follows(record: Mark, board: Board, shape: Shape, clues: [Clue]) -> Bool {
   every chart: Chart {
-    if fits(chart, shape, clues) and board.agrees_with(chart) { record.is_right(chart) }
+    if fits(chart, shape, clues) and board.admits(chart) { record.is_right(chart) }
   }
 }
 
