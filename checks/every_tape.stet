@@ -1,8 +1,8 @@
 // Makes every tape, checks that it's the puzzle that it has always been, and plays it to its end by
-// hints alone.
+// hints alone, in three for each square at most.
 import codec
 import sha256 { Sha256 }
-import /site/src/board { Board }
+import /site/src/board { Board, cells_of }
 import /site/src/hints { find_hint }
 import /site/src/maker { make_puzzle }
 import /site/src/puzzle { Puzzle }
@@ -59,7 +59,12 @@ fn shorthand(news: News) -> Text {
 
 fn hints_finish(puzzle: Puzzle) -> Bool {
   var board = Board()
-  while find_hint(puzzle, board) is some(:step(record, _)) { board.place(record) }
+  for _ in 0..3 * cells_of(puzzle.shape()).size {
+    hint = find_hint(puzzle, board) else break
+    if hint is :mistake(_) | :wrong_ruling(_) { return false }
+    hint.apply_to(edit board)
+  }
+
   board.shows(puzzle.answer)
 }
 
@@ -69,7 +74,7 @@ fn faults_in(show: Show) -> List<Text> {
     tape = Tape { show, number }
     puzzle = make_puzzle(tape)
     hash.add(described(tape, puzzle))
-    if not hints_finish(puzzle) { faults.push("the hints don't finish tape {number}") }
+    if not hints_finish(puzzle) { faults.push("the hints don't finish tape {number} in time") }
   }
 
   fingerprint = codec.hex(hash.digest()[..16])

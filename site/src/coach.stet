@@ -1,7 +1,8 @@
 // The line under the chart, which says what to do or what has gone wrong.
 import ./board { Cell }
 import ./game
-import ./hints { Hint }
+import ./hints { Hint, is_last_song }
+import ./lessons { lesson_from }
 import ./rulings { Ruling }
 
 pub view Coach() {
@@ -13,6 +14,8 @@ pub view Coach() {
         <span class="hint">{explain(hint)}</span>
       } else if trouble() is some(words) {
         <span class="trouble">{words}</span>
+      } else if game.revealed.first() is some(ruling) {
+        <span class="hint">{lesson_from(game.revealed, game.title_of(ruling.song))}</span>
       } else {
         "{advice()}"
       }
@@ -33,10 +36,17 @@ fn explain(hint: Hint) -> Text {
   match hint {
     :mistake(record) => "{game.title_of(record.song)} wasn't {square_name(record.cell)}."
     :wrong_ruling(ruling) => "Your {ruling_name(ruling)} is wrong."
-    :step(record, []) => "The chart's own rules leave just one song for {square_name(record.cell)}."
-    :step(record, [_]) =>
+    :square(record, :board_alone) => if is_last_song(game.board, game.shape, record) {
+      "Only one song is left for {square_name(record.cell)}."
+    } else {
+      "A song that's In has only one square left: {square_name(record.cell)}."
+    }
+    :square(record, :no_return) => "A song that drops out never returns. With your chart, that settles {square_name(record.cell)}."
+    :square(record, :remark(_)) =>
       "Your chart and the highlighted remark are enough to settle {square_name(record.cell)}."
-    :step(record, clues) => "Your chart and the {clues.size} highlighted remarks are enough to settle {square_name(record.cell)}."
+    :rulings(song, _, :remark(_)) =>
+      "What do your chart and the highlighted remark rule in or out for {game.title_of(song)}?"
+    :rulings(song, _, _) => "A song that drops out never returns. What does that rule in or out for {game.title_of(song)}?"
   }
 }
 

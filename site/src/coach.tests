@@ -1,5 +1,5 @@
 import test_tabs { css, open_tab, wait }
-import ./player { coach, drawn, fill_in, first_answer, rule, strike }
+import ./player { coach, drawn, fill_in, first_answer, rule, square, strike }
 
 with test_tabs
 
@@ -91,26 +91,91 @@ test "a hint goes when a record is replaced, in this tab or another" {
   expect drawn(one).starts_with("A...") and not one.is_visible("Reveal it")
 }
 
-test "hints finish the tape, and each names its square and counts its remarks" {
+test "a hint says why a square needs no remark" {
   tab = open_tab("/")
-  var most_cited = 0
-  for _ in 0..24 {
-    tab.click("Hint")
-    cited = tab.count(css(".cited"))
-    most_cited = max(most_cited, cited)
-    expect coach(tab).contains(match cited {
-      0 => "own rules"
-      1 => "the highlighted remark "
-      else => "the {cited} highlighted remarks"
-    })
+  strike(tab, "ABCEF", 1, 1)
+  tab.reload()
+  expect tab.count(css(".struck")) == 5 and tab.count(css(".placed")) == 0
+  expect tab.is_enabled("Start over")
+  tab.click("Hint")
+  expect coach(tab) == "Only one song is left for number 1 in week 1."
+  expect tab.attribute(css(".hinted"), "id") == "cell-1-1" and tab.count(css(".cited")) == 0
+  tab.click("Reveal it")
+  expect drawn(tab) == "D... .... .... .... .... ...."
+  rule(tab, "E", "in", 1)
+  for position in [2, 3] { strike(tab, "E", 1, position) }
+  tab.click("Hint")
+  expect coach(tab) == "A song that's In has only one square left: number 4 in week 1."
+}
 
-    id = tab.attribute(css(".hinted"), "id") else panic("a hint marks a square")
-    [_, week, position] = id.split('-').list() else panic("a square's id has three parts")
-    expect coach(tab).ends_with(" number {position} in week {week}.")
-    tab.click("Reveal it")
+test "a hint states the rule that a song never returns, when it rests on that" {
+  tab = open_tab("/")
+  fill_in(tab, "...E B.DF .E..")
+  tab.click("Hint")
+  expect coach(tab)
+    == "A song that drops out never returns. With your chart, that settles number 2 in week 2."
+  expect tab.count(css(".cited")) == 0
+}
+
+test "revealed rulings are highlighted and put into words, until a record or a ruling changes" {
+  tab = open_tab("/")
+  fill_in(tab, ".... B..F B.D. ..E. ...C")
+  for step in ["Hint", "Reveal it", "Hint"] { tab.click(step) }
+  expect coach(tab)
+    == "What do your chart and the highlighted remark rule in or out for Deckchair Days?"
+  expect tab.texts(css(".cited")) == ["Deckchair Days climbs one place this week."]
+  expect tab.count(css(".hinted, .revealed")) == 0
+  tab.click("Reveal it")
+  tab.press_in(square(1, 1), "shift+a")
+  expect coach(tab)
+    == "Deckchair Days was on the chart in weeks 5 and 6. "
+      + "It wasn't number 1 in week 5, nor number 3 or 4 in week 6."
+  expect tab.count(css(".revealed")) == 5
+  for id in "in-5 in-6 cell-5-1 cell-6-3 cell-6-4".words() {
+    expect tab.texts(css("#{id} .revealed")) == ["D"]
   }
 
-  expect drawn(tab) == first_answer and most_cited > 1
+  rule(tab, "B", "in", 1)
+  expect tab.count(css(".revealed")) == 0 and coach(tab).starts_with("Choose a square")
+}
+
+test "hints finish the tape, and each says what it's about and what it rests on" {
+  set_time_limit(120s)
+  (show, number) = each(("breakfast", 1), ("midnight", 1))
+  tab = open_tab("/?show={show}&tape={number}")
+  titles = tab.texts(css(".crate b"))
+  var lessons = 0
+  for _ in 0..3 * tab.count(css(".square")) {
+    if tab.is_disabled("Hint") { break }
+    tab.click("Hint")
+    said = coach(tab)
+    expect tab.count(css(".cited")) == if said.contains("the highlighted remark") { 1 } else { 0 }
+    expect tab.count(css(".revealed")) == 0
+    if tab.count(css(".hinted")) == 1 {
+      id = tab.attribute(css(".hinted"), "id") else panic("a square has an id")
+      [_, week, position] = id.split('-').list() else panic("a square's id has three parts")
+      expect said.ends_with(" number {position} in week {week}.")
+      tab.click("Reveal it")
+      continue
+    }
+
+    title =
+      titles.first_where(title => said.ends_with(" for {title}?")) else panic("it names a song")
+    expect said.contains("the highlighted remark") != said.contains("never returns")
+    before = tab.texts(css(".ruling"))
+    tab.click("Reveal it")
+    revealed = tab.texts(css(".revealed"))
+    expect coach(tab).starts_with("{title} was")
+      and revealed.all(letter => title.starts_with(letter))
+    expect not revealed.is_empty() and tab.texts(css(".ruling:not(.revealed)")) == before
+    tab.click("Undo")
+    expect tab.texts(css(".ruling")) == before and not coach(tab).starts_with(title)
+    tab.click("Redo")
+    lessons += 1
+  }
+
+  expect coach(tab) == "The chart is restored!" and lessons > 0
+  if show == "breakfast" { expect drawn(tab) == first_answer }
 }
 
 test "a broken remark that's out of sight can be brought into view" {

@@ -2,7 +2,7 @@
 import extra/undo
 import widgets/dialog
 import ./board { Board, Cell, Mark }
-import ./chart { Song, Week, week_count }
+import ./chart { Song, Week }
 import ./hints { Hint, find_hint }
 import ./maker { make_puzzle }
 import ./rulings { Kind, Ruling }
@@ -21,6 +21,9 @@ var is_dragging = false
 pub var tool = Tool.pen
 pub var hint: Hint? = none
 pub var history = undo.History<Board>.new()
+
+// The rulings that a hint has just made.
+pub var revealed: List<Ruling> = []
 
 // The tape and the chart that the history, the hint and the notice are about.
 var last_seen: (Tape, Board)? = none
@@ -54,6 +57,7 @@ task forget_moves {
   @last_seen = (@tape, @board)
   @history.clear()
   @hint = none
+  @revealed = []
   @notice = none
 }
 
@@ -156,20 +160,18 @@ fn toggle_ruling(ruling: Ruling) {
 
 pub fn ask_for_hint() {
   @hint = find_hint(@puzzle, @board)
+  @revealed = []
   @notice = none
-  found = @hint else return
-  cited = @puzzle.clues.filter(clue => found.cites(clue.remark))
-  first = cited.min_by(clue => clue.remark.week() else week_count) else return
-  if @puzzle.clues.find(first) is some(index) { Window.scroll_into_view("remark-{index}") }
+  cited = @hint?.cited() else return
+  if @puzzle.clues.find_where(clue => clue.remark == cited) is some(index) {
+    Window.scroll_into_view("remark-{index}")
+  }
 }
 
 pub fn follow_hint() {
-  match @hint {
-    some(:mistake(record)) => change(it => it.erase(record.cell))
-    some(:wrong_ruling(ruling)) => change(it => it.withdraw(ruling))
-    some(:step(record, _)) => change(it => it.place(record))
-    none => return
-  }
+  followed = copy @hint else return
+  change(it => followed.apply_to(edit it))
+  if followed is :rulings(_, rulings, _) { @revealed = rulings }
 }
 
 pub action start_over() {
@@ -196,7 +198,11 @@ fn replace_board(alter: fn(edit Board)) {
   alter(edit altered)
 
   // A hint stays up while the player thinks it through in pencil.
-  if altered.records != @board.records or altered.rulings != @board.rulings { @hint = none }
+  if altered.records != @board.records or altered.rulings != @board.rulings {
+    @hint = none
+    @revealed = []
+  }
+
   shelf.save(altered, @puzzle.answer)
   @last_seen = (@tape, @board)
   if @is_solved { @held = none }

@@ -139,6 +139,7 @@
 .struck { background-image: linear-gradient(135deg, transparent calc(50% - 1.1px), #fbf1dcd0, transparent calc(50% + 1.1px)) }
 .ruled-in { background-color: var(--song); color: var(--ink) }
 .ruled-out { box-shadow: inset 0 0 0 1px color-mix(in srgb, var(--song) 55%, transparent) }
+.revealed { box-shadow: 0 0 0 1.5px var(--lamp), 0 0 0.6rem 1px var(--lamp); animation: appear 0.4s }
 .ruling.wrong { background-color: #d31c1c; color: white; box-shadow: 0 0 0 1px white }
 .square > .ruling { --note: min(27cqw, 1.3rem); position: absolute; top: 2px; right: 2px }
 

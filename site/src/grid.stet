@@ -140,6 +140,7 @@ view Letter(ruling: Ruling) {
     class.ruled-in={ruling.kind == :ruled_in}
     class.ruled-out={ruling.kind == :ruled_out}
     class.wrong={fault_in(ruling) is not none}
+    class.revealed={game.revealed.has(ruling)}
   >
     {letter_of(ruling.song)}
   </span>

@@ -1,26 +1,50 @@
 // Finds what a stuck player should look at next.
 import ./board { Board, Cell, Mark, cells_of }
-import ./chart { Chart, Shape }
+import ./chart { Chart, Shape, Song, max_songs, off_chart, week_count }
 import ./clues { Clue }
+import ./options { Options, Spot }
 import ./puzzle { Puzzle }
 import ./remarks { Remark }
 import ./rulings { Ruling }
-import ./solver { deduce, fits, owner_of }
+import ./solver { owner_of, use_clue, use_no_return }
 
-// A step's clues are enough to settle it, together with the records that are on the board.
-pub type Hint = mistake(record: Mark) | wrong_ruling(ruling: Ruling) | step(record: Mark, clues: List<Clue>)
+// What a step rests on, besides the player's records and rulings, and one song per position.
+pub type Basis = board_alone | no_return | remark(clue: Clue)
+
+pub type Hint =
+  | mistake(record: Mark)
+  | wrong_ruling(ruling: Ruling)
+  | square(record: Mark, basis: Basis)
+  | rulings(song: Song, rulings: List<Ruling>, basis: Basis)
 
 // The square that the hint points to.
 pub fn Hint.cell(self) -> Cell? {
   match self {
-    :mistake(record) | :step(record, _) => record.cell
-    :wrong_ruling(ruling) =>
-      if ruling.kind is :struck(position) { Cell { week: ruling.week, position } } else { none }
+    :mistake(record) | :square(record, _) => record.cell
+    :wrong_ruling(ruling) => if ruling.kind is :struck(position) {
+      Cell { week: ruling.week, position }
+    } else {
+      none
+    }
+    :rulings(_, _, _) => none
   }
 }
 
-pub fn Hint.cites(self, remark: Remark) -> Bool {
-  self is :step(_, clues) and clues.any(clue => clue.remark == remark)
+pub fn Hint.cited(self) -> Remark? {
+  match self {
+    :square(_, :remark(clue)) | :rulings(_, _, :remark(clue)) => clue.remark
+    else => none
+  }
+}
+
+// Takes off what the hint blames, or puts on what it reveals.
+pub fn Hint.apply_to(self, edit board: Board) {
+  match self {
+    :mistake(record) => board.erase(record.cell)
+    :wrong_ruling(ruling) => board.withdraw(ruling)
+    :square(record, _) => board.place(record)
+    :rulings(_, rulings, _) => for ruling in rulings { board.make(ruling) }
+  }
 }
 
 // Returns none if the board is finished.
@@ -32,25 +56,34 @@ pub fn find_hint(puzzle: Puzzle, board: Board) -> Hint? {
   }
 
   // A wrong ruling comes next, and likewise.
-  claim (result is some(:wrong_ruling(_))) == (board.agrees_with(puzzle.answer)
-    and any ruling in board.rulings { not ruling.is_right(puzzle.answer) })
+  claim (result is some(:wrong_ruling(_)))
+    == (board.agrees_with(puzzle.answer)
+      and any ruling in board.rulings { not ruling.is_right(puzzle.answer) })
   claim if result is some(:wrong_ruling(ruling)) {
     board.rulings.has(ruling) and not ruling.is_right(puzzle.answer)
   }
 
-  claim if result is some(:step(record, clues)) {
-    record.is_right(puzzle.answer) and follows(record, board, puzzle.shape(), clues)
+  claim if result is some(:square(record, basis)) {
+    record.is_right(puzzle.answer) and follows(record, board, puzzle.shape(), basis)
   }
 
-  // A step is on an empty square of this chart, and cites only remarks that are on the tape.
-  claim if result is some(:step(record, clues)) {
+  // A step's square is an empty one of this chart, and it cites only a remark that's on the tape.
+  claim if result is some(:square(record, basis)) {
     record.cell.position <= puzzle.shape().positions
       and board.song_at(record.cell) is none
-      and every clue in clues { puzzle.clues.has(clue) }
+      and basis.is_on(puzzle)
   }
 
   // Revealing it never pushes one of the player's records off the board.
-  claim if result is some(:step(record, _)) { board.has_room_for(record) }
+  claim if result is some(:square(record, _)) { board.has_room_for(record) }
+
+  claim if result is some(:rulings(song, rulings, basis)) {
+    basis.is_on(puzzle) and every ruling in rulings {
+      ruling.song == song and ruling.is_right(puzzle.answer) and every chart: Chart {
+        if basis.allows(chart, board, puzzle.shape()) { ruling.is_right(chart) }
+      }
+    }
+  }
 
   if board.records.first_where(record => not record.is_right(puzzle.answer)) is some(wrong) {
     return Hint.mistake(wrong)
@@ -60,25 +93,67 @@ pub fn find_hint(puzzle: Puzzle, board: Board) -> Hint? {
     return Hint.wrong_ruling(wrong)
   }
 
-  clues = few_clues(board, puzzle.shape(), puzzle.clues)
-  Hint.step(try next_record(board, puzzle.shape(), clues), clues)
+  bases = bases_on(puzzle)
+  for basis in bases {
+    if next_record(board, puzzle.shape(), basis) is some(record) {
+      return Hint.square(record, basis)
+    }
+  }
+
+  (song, basis) = try most_telling(board, puzzle.shape(), bases)
+  Hint.rulings(song, next_rulings(board, puzzle.shape(), basis, song), basis)
 }
 
-spec fn follows(record: Mark, board: Board, shape: Shape, clues: [Clue]) -> Bool {
-  every chart: Chart {
-    if fits(chart, shape, clues) and board.admits(chart) { record.is_right(chart) }
+spec fn Basis.is_on(self, puzzle: Puzzle) -> Bool {
+  if self is :remark(clue) { puzzle.clues.has(clue) }
+}
+
+// Whether a player who knows just this and their own board has to think this chart possible.
+spec fn Basis.allows(self, chart: Chart, board: Board, shape: Shape) -> Bool {
+  chart.shape == shape and board.admits(chart) and match self {
+    :board_alone | :no_return => true
+    :remark(clue) => clue.remark.is_true_of(chart)
   }
 }
 
-// The first empty cell that these clues settle.
-fn next_record(board: Board, shape: Shape, clues: [Clue]) -> Mark? {
-  claim if result is some(record) { follows(record, board, shape, clues) }
+spec fn follows(record: Mark, board: Board, shape: Shape, basis: Basis) -> Bool {
+  every chart: Chart {
+    if basis.allows(chart, board, shape) { record.is_right(chart) }
+  }
+}
+
+// All that a step could rest on, with the remarks last.
+fn bases_on(puzzle: Puzzle) -> List<Basis> {
+  claim every basis in result { basis.is_on(puzzle) }
+
+  var bases: List<Basis> = [:board_alone, :no_return]
+  for clue in puzzle.clues { bases.push(:remark(clue)) }
+  bases
+}
+
+// What's left possible by the board and this basis.
+fn Basis.options(self, board: Board, shape: Shape) -> Options {
+  claim every chart: Chart {
+    if @allows(chart, board, shape) { result.admits(chart) }
+  }
+
+  var options = board.options(shape)
+  loop {
+    before = options
+    if self is :no_return { use_no_return(edit options, shape) }
+    if self is :remark(clue) { use_clue(edit options, clue) }
+    if options == before { return options }
+  }
+}
+
+// The first empty cell that this basis settles.
+fn next_record(board: Board, shape: Shape, basis: Basis) -> Mark? {
+  claim if result is some(record) { follows(record, board, shape, basis) }
   claim if result is some(record) {
     record.cell.position <= shape.positions and board.song_at(record.cell) is none
   }
 
-  var options = board.options(shape)
-  deduce(edit options, shape, clues)
+  options = basis.options(board, shape)
   for cell in cells_of(shape) {
     if board.song_at(cell) is none and owner_of(options, cell.week, cell.position) is some(song) {
       return Mark { cell, song }
@@ -88,44 +163,71 @@ fn next_record(board: Board, shape: Shape, clues: [Clue]) -> Mark? {
   none
 }
 
-// Looks for one clue that settles a cell, then for two, and then for a set with none to spare.
-fn few_clues(board: Board, shape: Shape, all_clues: [Clue]) -> List<Clue> {
-  claim every clue in result { all_clues.has(clue) }
+// The song and the basis that cross out the most places, which keeps the hints few.
+fn most_telling(board: Board, shape: Shape, bases: [Basis]) -> (Song, Basis)? {
+  claim if result is some((_, basis)) { bases.has(basis) }
 
-  if next_record(board, shape, []) is not none { return [] }
-
-  options = board.options(shape)
-  clues = all_clues.filter(clue => clue.verdict(options) == :open)
-  for clue in clues {
-    if next_record(board, shape, [clue]) is not none { return [clue] }
-  }
-
-  for index, clue in clues {
-    for other in clues[..index] {
-      if next_record(board, shape, [other, copy clue]) is not none { return [other, clue] }
+  plain = board.options(shape)
+  var best: (Song, Basis)? = none, most = 0
+  for basis in bases {
+    options = basis.options(board, shape)
+    for song in 0..shape.songs {
+      crossed_out = places_left(plain, song) - places_left(options, song)
+      if crossed_out > most { (best, most) = ((song, basis), crossed_out) }
     }
   }
 
-  best_pared(board, shape, clues)
+  best
 }
 
-// Which clues are left depends on the order that they're tried in, so this tries two.
-fn best_pared(board: Board, shape: Shape, clues: [Clue]) -> List<Clue> {
-  claim every clue in result { clues.has(clue) }
-
-  by_week = clues.sorted_by(clue => clue.remark.week() else 0)
-  early = pared(board, shape, by_week)
-  late = pared(board, shape, by_week.reversed())
-  if early.size <= late.size { early } else { late }
-}
-
-fn pared(board: Board, shape: Shape, take clues: List<Clue>) -> List<Clue> {
-  claim every clue in result { (old clues).has(clue) }
-
-  for index in reverse 0..clues.size {
-    spare = clues.remove(index)
-    if next_record(board, shape, clues) is none { clues.insert(index, spare) }
+fn places_left(options: Options, song: Song) -> Int {
+  var count = 0
+  for week in 0..week_count {
+    for place in 1..=off_chart {
+      if options.allows(Spot { song, week }, place) { count += 1 }
+    }
   }
 
-  clues
+  count
+}
+
+// What this basis adds to all that the board makes plain about a song.
+fn next_rulings(board: Board, shape: Shape, basis: Basis, song: Song) -> List<Ruling> {
+  claim every ruling in result {
+    ruling.song == song and every chart: Chart {
+      if basis.allows(chart, board, shape) { ruling.is_right(chart) }
+    }
+  }
+
+  (plain, options) = (board.options(shape), basis.options(board, shape))
+  var rulings = List<Ruling>()
+  for week in 0..week_count {
+    spot = Spot { song, week }
+
+    // An Out says all that its strikes would.
+    if options.settled(spot) == off_chart {
+      if plain.settled(spot) != off_chart { rulings.push(Ruling { song, week, kind: :ruled_out }) }
+      continue
+    }
+
+    for place in 1..=off_chart {
+      if not plain.allows(spot, place) or options.allows(spot, place) { continue }
+      rulings.push(Ruling {
+        song,
+        week,
+        kind: if place == off_chart { :ruled_in } else { :struck(place) },
+      })
+    }
+  }
+
+  rulings
+}
+
+// Whether the board leaves no other song for the record's square.
+pub fn is_last_song(board: Board, shape: Shape, record: Mark) -> Bool {
+  options = board.options(shape)
+  every song in 0..max_songs {
+    song == record.song
+      or not options.allows(Spot { song, week: record.cell.week }, record.cell.position)
+  }
 }

@@ -31,7 +31,15 @@ fn use_clues(edit options: Options, clues: [Clue]) {
     }
   }
 
-  for clue in clues { use_facts(edit options, clue.facts) }
+  for clue in clues { use_clue(edit options, clue) }
+}
+
+pub fn use_clue(edit options: Options, clue: Clue) {
+  claim every chart: Chart {
+    if (old options).admits(chart) and clue.remark.is_true_of(chart) { options.admits(chart) }
+  }
+
+  use_facts(edit options, clue.facts)
 }
 
 fn use_facts(edit options: Options, facts: [Fact]) {
@@ -113,6 +121,16 @@ pub fn owner_of(options: Options, week: Week, position: Position) -> Song? {
   }
 
   if candidates == 1 { candidate } else { none }
+}
+
+pub fn use_no_return(edit options: Options, shape: Shape) {
+  claim every chart: Chart {
+    if (old options).admits(chart) { options.admits(chart) }
+  }
+
+  for week in 0..week_count {
+    for song in 0..shape.songs { keep_run_unbroken(edit options, Spot { song, week }) }
+  }
 }
 
 // Since a song never returns, it's on the chart between any two weeks that list it. And if it's

@@ -91,5 +91,5 @@ li p { margin: 0 }
 
 /* Whatever is scrolled or tabbed to has to clear the chart, which sticks to the top of a phone. */
 @media (max-width: 56rem) and (min-height: 40rem) {
-  .remark, .pages :global(:is(a, button)) { scroll-margin: 31rem 0 1rem }
+  .remark, .pages :global(:is(a, button)) { scroll-margin: 33.5rem 0 1rem }
 }

@@ -54,7 +54,7 @@ view Line(index: Size) {
   <li
     id="remark-{index}"
     class="remark {verdict.name}"
-    class.cited={game.hint is some(hint) and hint.cites(clue.remark)}
+    class.cited={game.hint?.cited() == clue.remark}
     class.named={game.held is some(song) and clue.remark.names(song)}
   >
     <span class="verdict" role="img" aria-label={meaning_of(verdict)}>
