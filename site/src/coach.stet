@@ -92,6 +92,6 @@ fn advice() -> Text {
     (:pen, some(song)) =>
       "Choose a square for {game.title_of(song)}. Choose it again to lift the record off."
     (:pencil, some(song)) => "Pencil in each square where {game.title_of(song)} might be."
-    (:strike, some(song)) => "Strike {game.title_of(song)} from each square where it can't be."
+    (:strike, some(song)) => "Strike {game.title_of(song)} from each square where it can't be, or rule it In or Out for a week."
   }
 }

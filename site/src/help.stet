@@ -60,12 +60,32 @@ view Controls() {
   <p>
     "Pick up a record by its sleeve, or by its title in the transcript, and choose a square. If you "
     "aren't sure yet, note its possible places with the pencil, or with a right click. A remark is "
-    "ticked once your records make it true."
+    "ticked once your records and rulings make it true. Notes are only guesses, and don't count."
+  </p>
+  <h3>"Rulings"</h3>
+  <dl class="rulings">
+    <dt>"Strike"</dt>
+    <dd>
+      "The song isn't in this square. Take the Strike tool, and choose the square. Its letter is slashed."
+    </dd>
+    <dt>"In"</dt>
+    <dd>
+      "The song is somewhere on the chart this week. Put its record in the week's In tray, under the chart."
+    </dd>
+    <dt>"Out"</dt>
+    <dd>
+      "The song is off the chart this week. Put its record in the week's Out tray. In and Out replace each other."
+    </dd>
+  </dl>
+  <p>
+    "Do the same again to remove a ruling. One that your records go against turns red, and doesn't "
+    "count. Erase clears a square's record, or else its notes and strikes, and it empties a tray."
   </p>
   <h3>"Keys"</h3>
   <p>
     "On the chart, the arrows move and Backspace clears. Type a song's letter to place it, or hold "
-    "Shift to pencil it in."
+    "Shift to pencil it in. The letter makes a strike while Strike is on, and an In or an Out in "
+    "the trays, which are below the last position."
   </p>
   <shortcuts.Sheet commands={keyboard.commands}/>
 }

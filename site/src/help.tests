@@ -27,3 +27,15 @@ test "the glossary gives each term the meaning that the puzzles use" {
     "Never above: Was the lower of the two in every week that they shared the chart.",
   ]
 }
+
+test "the help says what each ruling means, and has the key for striking" {
+  tab = open_tab("/")
+  tab.click("How to play")
+  expect tab.texts(css(".rulings dt")) == ["Strike", "In", "Out"]
+  expect tab.texts(css(".rulings dd")).map(text => "{text.cut('.').0}") == [
+    "The song isn't in this square",
+    "The song is somewhere on the chart this week",
+    "The song is off the chart this week",
+  ]
+  expect tab.is_visible("Strike on or off")
+}
