@@ -332,14 +332,12 @@ pub fn Board.is_comeback(self, shape: Shape, song: Song, week: Week) -> Bool {
     if chart.shape == shape and @admits(chart) { not result }
   }
 
-  // It catches every song that's on both sides of a week that it's known to have missed.
-  claim every earlier: Week, gap: Week {
-    if earlier < gap < week
-        and @lists(shape, song, earlier)
-        and @known_place(shape, song, gap) == off_chart
-        and @lists(shape, song, week) {
-      result
-    }
+  // It catches just the songs that are on both sides of a week that they're known to have missed.
+  claim result == any earlier: Week, gap: Week {
+    earlier < gap < week
+      and @lists(shape, song, earlier)
+      and @known_place(shape, song, gap) == off_chart
+      and @lists(shape, song, week)
   }
 
   @lists(shape, song, week) and any gap in 0..week {
@@ -357,6 +355,12 @@ pub fn Board.comebacks(self, shape: Shape) -> List<Spot> {
   var spots = List<Spot>()
   for week in 0..week_count {
     for song in 0..max_songs {
+      invariant every spot: Spot {
+        spots.has(spot)
+          == (@is_comeback(shape, spot.song, spot.week)
+            and (spot.week < week or (spot.week == week and spot.song < song)))
+      }
+
       if @is_comeback(shape, song, week) { spots.push(Spot { song, week }) }
     }
   }

@@ -39,6 +39,9 @@ pub fn Hint.cited(self) -> Remark? {
 
 // Takes off what the hint blames, or puts on what it reveals.
 pub fn Hint.apply_to(self, edit board: Board) {
+  // No ruling moves a record.
+  claim if self is :rulings(_, _, _) | :wrong_ruling(_) { board.records == (old board).records }
+
   match self {
     :mistake(record) => board.erase(record.cell)
     :wrong_ruling(ruling) => board.withdraw(ruling)
