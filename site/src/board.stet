@@ -329,7 +329,7 @@ pub fn Board.is_week_full(self, shape: Shape, week: Week) -> Bool {
 pub fn Board.is_comeback(self, shape: Shape, song: Song, week: Week) -> Bool {
   // It never blames a board that could still be finished within the rules.
   claim every chart: Chart {
-    if chart.shape == shape and @admits(chart) { not result }
+    if chart.shape == shape and chart.has_no_return() and @admits(chart) { not result }
   }
 
   // It catches just the songs that are on both sides of a week that they're known to have missed.
@@ -400,7 +400,8 @@ pub fn Board.options(self, shape: Shape) -> Options {
   options
 }
 
-// How each remark stands. Any verdict but open holds however the board is finished.
+// How each remark stands. Any verdict but open holds however the board is finished, even if a song
+// returns, since reasoning from that rule is left to the player.
 pub fn Board.verdicts(self, shape: Shape, clues: [Clue]) -> List<Verdict> {
   claim result.size == clues.size
   claim every chart: Chart {

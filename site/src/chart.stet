@@ -25,8 +25,12 @@ pub type Chart { pub readonly shape: Shape, pub readonly runs: Runs }
   claim stays_within(@shape, @runs)
   // Each week has exactly one song per position.
   claim every week: Week { has_no_gap(@shape, @runs, week) and has_no_tie(@runs, week) }
-  // A song that drops out never returns.
-  claim every song: Song { never_returns(@runs[song]) }
+
+// A song that drops out never returns. Chart.of and Puzzle keep this rule, and not the type, so
+// that a claim about every Chart shows that a deduction doesn't lean on it.
+pub spec fn Chart.has_no_return(self) -> Bool {
+  every song: Song { never_returns(@runs[song]) }
+}
 
 spec fn stays_within(shape: Shape, runs: Runs) -> Bool {
   every song: Song, week: Week {
@@ -58,7 +62,9 @@ spec fn never_returns(run: Run) -> Bool {
 
 // Returns none if the runs break a rule. There's no other way to make a Chart.
 pub fn Chart.of(shape: Shape, runs: Runs) -> Chart? {
-  claim if result is some(chart) { chart.shape == shape and chart.runs == runs }
+  claim if result is some(chart) {
+    chart.shape == shape and chart.runs == runs and chart.has_no_return()
+  }
 
   if not fits_shape(shape, runs) { return none }
   for week in 0..week_count {

@@ -114,7 +114,8 @@ spec fn Basis.is_on(self, puzzle: Puzzle) -> Bool {
 // Whether a player who knows just this and their own board has to think this chart possible.
 spec fn Basis.allows(self, chart: Chart, board: Board, shape: Shape) -> Bool {
   chart.shape == shape and board.admits(chart) and match self {
-    :board_alone | :no_return => true
+    :board_alone => true
+    :no_return => chart.has_no_return()
     :remark(clue) => clue.remark.is_true_of(chart)
   }
 }

@@ -6,6 +6,8 @@ import ./options { Options, Spot }
 import ./solver { deduce, fits }
 
 pub type Puzzle { pub readonly answer: Chart, pub readonly clues: List<Clue> }
+  // A song that drops out never returns.
+  claim @answer.has_no_return()
   // All that the host says is true.
   claim every clue in @clues { clue.remark.is_true_of(@answer) }
   // No other chart makes it all true.
@@ -23,6 +25,8 @@ pub spec fn are_same(chart: Chart, other: Chart) -> Bool {
 
 // Returns none unless the clues are true, and lead to the answer with no guessing.
 pub fn Puzzle.of(answer: Chart, clues: [Clue]) -> Puzzle? {
+  proved require answer.has_no_return()
+
   claim if result is some(puzzle) { puzzle.answer == answer and puzzle.clues == clues }
 
   if not clues.all(clue => clue.remark.is_true_of(answer)) { return none }

@@ -4,9 +4,11 @@ import ./clues { Clue, all_hold }
 import ./facts { Fact }
 import ./options { Options, Spot }
 
-// Whether a chart has this shape, and makes all of these remarks true.
+// Whether a chart has this shape, keeps the rules, and makes all of these remarks true.
 pub spec fn fits(chart: Chart, shape: Shape, clues: [Clue]) -> Bool {
-  chart.shape == shape and every clue in clues { clue.remark.is_true_of(chart) }
+  chart.shape == shape
+    and chart.has_no_return()
+    and every clue in clues { clue.remark.is_true_of(chart) }
 }
 
 // Crosses out places until neither the remarks nor the chart's rules cross out any more.
@@ -69,7 +71,9 @@ fn try_each_place(edit options: Options, fact: Fact, spot: Spot) {
 
 fn use_rules(edit options: Options, shape: Shape) {
   claim every chart: Chart {
-    if (old options).admits(chart) and chart.shape == shape { options.admits(chart) }
+    if (old options).admits(chart) and chart.shape == shape and chart.has_no_return() {
+      options.admits(chart)
+    }
   }
 
   for week in 0..week_count {
@@ -125,7 +129,7 @@ pub fn owner_of(options: Options, week: Week, position: Position) -> Song? {
 
 pub fn use_no_return(edit options: Options, shape: Shape) {
   claim every chart: Chart {
-    if (old options).admits(chart) { options.admits(chart) }
+    if (old options).admits(chart) and chart.has_no_return() { options.admits(chart) }
   }
 
   for week in 0..week_count {
@@ -137,7 +141,7 @@ pub fn use_no_return(edit options: Options, shape: Shape) {
 // missing from a week, it's missing from all the weeks on one side of that.
 fn keep_run_unbroken(edit options: Options, spot: Spot) {
   claim every chart: Chart {
-    if (old options).admits(chart) { options.admits(chart) }
+    if (old options).admits(chart) and chart.has_no_return() { options.admits(chart) }
   }
 
   is_listed_before = is_listed_during(options, spot.song, 0, spot.week)

@@ -6,7 +6,7 @@ import ./chart { Chart, Runs, Shape, Song, max_songs, off_chart, week_count }
 pub fn invent_chart(shape: Shape, edit rng: Rng) -> Chart {
   require 2 <= shape.positions <= shape.songs
 
-  claim result.shape == shape
+  claim result.shape == shape and result.has_no_return()
 
   var waiting = List<Song>()
   for song in 0..shape.songs { waiting.push(song) }
