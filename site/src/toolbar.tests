@@ -1,4 +1,4 @@
-import test_tabs { BrowserTab, css, open_tab }
+import test_tabs { BrowserTab, css, open_blank_tab, open_tab }
 import ./player { coach, drawn, fill_in, pick_up, square }
 
 with test_tabs
@@ -87,4 +87,16 @@ test "a right click pencils without changing the tool" {
   tab.right_click(square(1, 1))
   tab.click(square(2, 1))
   expect first_notes(tab) == ["C"] and drawn(tab).starts_with(".... C...")
+}
+
+test "the tools fit a window of any width, with a mouse or a touch screen" {
+  set_time_limit(120s)
+  tab = open_blank_tab()
+  if each(false, true) { tab.add_touch_screen() }
+  tab.visit("/")
+  for width in [320, 390, 481, 540, 594, 897, 970] {
+    tab.resize(width, 700)
+    expect not tab.overflows_horizontally(css(".toolbar"))
+      and tab.bounding_box("Undo").width >= 24.0
+  }
 }
