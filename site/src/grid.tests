@@ -162,7 +162,7 @@ test "an Out that the records go against is red, counts for nothing, and doesn't
   fill_in(tab, "DBFE .EDF .EDA BDEC BEDC BDEC")
   expect drawn(tab) == first_answer and coach(tab) == "The chart is restored!"
   rule(tab, "A", "in", 1)
-  expect tab.count(css(".ruling")) == 0
+  expect tab.count(css(".ruling")) == 0 and coach(tab) == "The chart is restored!"
   tab.click("Undo")
   expect tab.texts(css(".ruled-out")) == ["B"]
 }
