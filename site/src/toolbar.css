@@ -8,7 +8,7 @@
   .segmented { margin-right: 0.1rem }
 }
 
-@container (max-width: 36rem) {
+@container (max-width: 39rem) {
   .segmented button, .hint { padding-inline: 1.6cqw; font-size: min(0.875rem, 3.8cqw) }
   .icon { flex: 0 1 2.25rem; min-width: 0; padding: 0 }
   button:not(.icon) :global(svg) { display: none }

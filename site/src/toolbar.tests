@@ -94,7 +94,7 @@ test "the tools fit a window of any width, with a mouse or a touch screen" {
   tab = open_blank_tab()
   if each(false, true) { tab.add_touch_screen() }
   tab.visit("/")
-  for width in [320, 390, 481, 540, 594, 897, 970] {
+  for width in [320, 390, 481, 540, 594, 642, 897, 970, 1040] {
     tab.resize(width, 700)
     expect not tab.overflows_horizontally(css(".toolbar"))
       and tab.bounding_box("Undo").width >= 24.0
