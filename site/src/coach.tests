@@ -91,6 +91,21 @@ test "a hint goes when a record is replaced, in this tab or another" {
   expect drawn(one).starts_with("A...") and not one.is_visible("Reveal it")
 }
 
+test "two tabs share their rulings, and one that's made in either ends the other's hint" {
+  (one, other) = (open_tab("/"), open_tab("/"))
+  fill_in(one, ".... B..F B.D. ..E. ...C")
+  one.click("Pick up Chlorine Kiss")
+  one.click("Hint")
+  if each(true, false) { one.click("Reveal it") }
+  wait(1s)
+  expect coach(one).contains("Chlorine Kiss")
+  rule(other, "B", "in", 1)
+  wait(1s)
+  expect one.texts(css(".ruling")) == other.texts(css(".ruling"))
+  expect one.texts(css("#in-1 .ruling")) == ["B"] and one.is_disabled("Undo")
+  expect one.count(css(".cited, .revealed")) == 0 and not coach(one).contains("Chlorine Kiss")
+}
+
 test "a hint says why a square needs no remark" {
   tab = open_tab("/")
   strike(tab, "ABCEF", 1, 1)
