@@ -2,7 +2,7 @@
 
 A logic puzzle. Six weeks of a record chart are lost, and only the radio host's chatter survives. Put each song back where it was, and the positions join into a chart of rises and falls.
 
-Pick up a record by its sleeve, or by its title in the transcript, and choose a square. You can also drag it, or type its letter. The pencil notes a song's possible places. A remark is ticked when your chart makes it true, and crossed when your chart goes against it. A hint points to a square and the remarks that settle it, and reveals the song only if you ask.
+Pick up a record by its sleeve, or by its title in the transcript, and choose a square. You can also drag it, or type its letter. The pencil notes a song's possible places. Strike rules a song out of a square, and the trays under each week rule it In or Out. A remark is ticked when your chart makes it true, and crossed when your chart goes against it. A hint is one step. It points to a square or names a song, shows what it rests on, and reveals the rest only if you ask.
 
 There are three shows, from a Top 4 with six songs to a Top 6 with ten, and each has 999 tapes. A link such as `?show=midnight&tape=12` always gives the same puzzle. Your work is saved in the browser.
 
@@ -27,7 +27,7 @@ Where SPEC.md is silent, the page decides:
 - The host avoids remarks that are true but could mislead. A biggest climber always has a runner-up, a streak is the song's first spell at that position, and a song that's "never above" its rival never charted without it.
 - The player's own chart may bring a song back, since that's a mistake to learn from. It's marked in red, and can't win.
 - Undo goes back to when the tab came to this tape, or to when another tab last changed this tape's chart.
-- A damaged save loses just what's damaged: a mark or a tape that can't be read, a mark that's outside its show, or a record that clashes with an earlier one. A save that isn't a JSON object at all is set aside whole, and the player starts afresh. The page doesn't announce either.
+- A damaged save loses just what's damaged: a mark, a ruling or a tape that can't be read, a mark or a ruling that's outside its show, a record that clashes with an earlier one, or an In or Out that a later one replaces. A save that isn't a JSON object at all is set aside whole, and the player starts afresh. The page doesn't announce either.
 - Saves stay in local storage, where a browser that's killed can lose the last minute of moves.
 - The address needn't name the tape. One that names none opens the tape that was last played in any tab.
 - Ticks and crosses don't reason from a song's never returning, since that's the player's deducing.
@@ -35,18 +35,20 @@ Where SPEC.md is silent, the page decides:
 ### Rulings
 
 - A **strike** says that a song isn't in a square. **Out** says that it's off the chart in a week, and **In** that it's somewhere on it. In and Out replace each other.
-- Each is a move for Undo, Redo, Start over and saving, and the page makes none unasked. Erase clears a square's record, or else its notes and strikes.
+- Each is a move for Undo, Redo, Start over and saving, and the page makes none unasked. Erase clears a square's record, or else its notes and strikes, and it empties a tray.
+- A record covers the other songs' strikes in its square, and they can't be changed until it's lifted.
 - Notes are guesses, and count for nothing. Rulings count as records do, for ticks, crosses, tails and returns.
 - A song that's placed or In on both sides of a week where it's Out, or that's full without it, has returned. The later record or In is red.
 - A note is hidden while a strike or an Out excludes it, and can't be pencilled.
-- Records may go against a ruling: in a struck square, in an Out week, or by filling a week without an In song. The ruling is then red, the coach names its song and week, and it counts for nothing while the clash lasts.
+- Records may go against a ruling: in a struck square, in an Out week, or by filling a week without an In song. The ruling is then red, the coach names its song and week, and it counts for nothing while the clash lasts. Of several clashes, the coach names one in the earliest week, after any return.
 - Winning depends on records alone, and a restored chart shows no rulings.
 
 ### Hints
 
 - A wrong record is reported first, and then a wrong ruling.
 - Any other hint is one step. Besides the player's records and rulings, and one song per position, it rests on one remark, or on the rule that a song never returns, or on neither.
-- A step that settles a square comes first, preferring one that needs no remark. Otherwise it offers rulings, which are revealed in one move, and none of which is already plain.
+- A step that settles a square comes first, preferring one that needs no remark. A square is settled when one song is left for it, or when it's the last square left for a song that must be on the chart.
+- Otherwise the step offers rulings about the one song that it names, which are revealed in one move. None is already plain: made before, about a song that's placed that week, or shutting a song out of squares that records, strikes and Outs have already closed to it.
 - A hint goes when a record or a ruling changes.
 - From an empty chart, hints alone finish every tape within three hints per square, each appearing within a second.
 
@@ -62,25 +64,26 @@ Where SPEC.md is silent, the page decides:
 - **One answer.** Every remark on a tape is true of its chart, and no other chart that keeps the rules makes them all true. The solver never crosses out a chart that fits.
 - **The host's terms.** A song is a week's biggest climber, biggest faller or highest new entry just when it beats all the others, so never in a tie. A new entry is never said to climb, or a song that drops out to fall, and a streak's length is exact.
 - **Fair remarks.** A tape's remarks name only its own songs, and none misleads in the three ways above.
-- **The player's chart** never has two songs in a square, or one song twice in a week. Placing, erasing and pencilling change only the marks that they should, and a note shows just while its square is empty and its song has no position that week.
-- **Ticks.** A ticked remark is true, and a crossed one is false, however the chart is finished within the rules. That remarks do get their ticks and crosses, all of them on a full chart, is only tested.
-- **Lines** join two squares in neighboring weeks just when a song has a record in each. A record has a tail, for entering or dropping out, toward a neighboring week that's full without its song, and every tail is right however the chart is finished within the rules.
-- **A song that returns** after a full week without it is always found, and none is blamed on a chart that could still be finished within the rules.
-- **Winning.** A chart wins only if every square is right, and one that keeps the rules and fits every remark always wins.
-- **Hints.** A hint reports a wrong record whenever there is one, and never blames a right one. Any other hint points to an empty square, and cites only remarks on the tape. The song that it reveals is right, follows from those remarks and the player's records, and displaces none of them. That there's always a hint to give is only tested.
+- **The player's chart** never has two songs in a square, one song twice in a week, or a song both In and Out. Placing, erasing, pencilling and ruling change only the marks that they should, so no ruling moves a record. A note shows just while its square is empty, its song has no position that week, and no strike or Out excludes it.
+- **Clashes.** Records go against a ruling in just the three ways above, and never against one that could be right along with them.
+- **Ticks.** A ticked remark is true, and a crossed one is false, on every chart that fits the records and the unclashing rulings, even one where a song returns. That remarks do get their ticks and crosses, all of them on a full chart, is only tested, and so is that a clashing ruling changes none.
+- **Lines** join two squares in neighboring weeks just when a song has a record in each. A record has a tail, for entering or dropping out, toward a neighboring week where its song is Out, or that's full without it. Every tail is right on every chart that fits the records and the unclashing rulings.
+- **A song that returns** is found just when the rule above says so, and none is blamed on a chart that could still be finished within the rules and the unclashing rulings.
+- **Winning.** A chart wins only if every square is right, and one that keeps the rules and fits every remark always wins, whatever its rulings.
+- **Hints.** A hint reports a wrong record whenever there is one, or else a wrong ruling, and never blames a right one. Any other hint reveals a song for an empty square, or rulings about one song, and displaces no record. What it reveals is right. It follows from the player's records and rulings, one song per position, and just what the hint cites: one of the tape's remarks, the rule that a song never returns, or neither. That there's always a hint to give is only tested, and so are the order of the steps, and that their rulings are new.
 - **The sign-off** lists each song once, with the points that it earned on the chart, from most to fewest. A song is the biggest hit just when it earned more than every other.
-- **Saves.** Whatever was saved, the board that's loaded has only its tape's songs and squares. A tape that hasn't been played opens empty. An unfinished board comes back as it was, and a finished one comes back finished. Saving one tape changes no other, and only a finished board marks a tape as restored. The trip through JSON and the browser's storage is only tested, and so is what's rescued from a damaged save.
+- **Saves.** Whatever was saved, the board that's loaded has only its tape's songs and squares. A tape that hasn't been played opens empty. An unfinished board comes back as it was, and a finished one comes back finished, with no rulings. Saving one tape changes no other, and only a finished board marks a tape as restored. The trip through JSON and the browser's storage is only tested, and so is what's rescued from a damaged save.
 
 These proofs are about values, and about remarks as remarks.stet defines them. They stop short of the English, of what's drawn, and of game.stet and shelf.stet, which hand the rules the current tape and board.
 
 ## What's checked as it runs
 
 - Each tape's chart and remarks are checked on every call that makes it, and the page panics if they break the rules or leave two answers. The first two proofs rest on that check, so they don't say that making a tape succeeds. That's tested for every tape.
-- A save is checked as it's read, for numbers that no show has and for records that clash.
+- A save is checked as it's read, for numbers that no show has, for records that clash, and for a song that's both In and Out.
 
 ## What's only tested
 
-- **Every tape.** test/every_tape.sh makes all 2,997, holds their singles, charts and remarks to a fingerprint, and finishes each by hints alone. It runs native code, and page tests check a few links of each show in the page's JavaScript. Hints are also tried on random part-filled boards.
+- **Every tape.** test/every_tape.sh makes all 2,997, holds their singles, charts and remarks to a fingerprint, and finishes each by hints alone, in three per square at most. It runs native code, and page tests check a few links of each show in the page's JavaScript. Hints also have to finish random boards of right records and rulings. Their speed was measured by hand, at under a tenth of a second in Chromium on six Midnight tapes.
 - **The host's English.** listener.tests reads a line back into a remark, with no code from the wording. Every way of saying every remark has to come back as that remark, so a new or changed line fails until the listener is taught it. Nine tapes' transcripts are read from the page in the same way. Whether the listener has the English right is a matter for a reader, and so is whether the small talk says nothing about the chart.
 - **Two tabs.** Their charts, undo, redo and hints are compared with a model, over random steps.
 - **The page.** The glossary, the coach's words, the drawing, the keys, dragging and the layout are tested by example. The order of the closing tune is tested, but its sound isn't.
@@ -94,8 +97,8 @@ It's all in site/src, but for the program in checks/ that test/every_tape.sh bui
 | chart, remarks | The rules, and what each remark means |
 | options, facts, clues, solver, puzzle | Deduction, and the proof that a puzzle has one answer |
 | tapes, summers, host, maker | Making a puzzle from a tape's number |
-| singles, wording | Titles, and the host's words |
-| board, hints, lines, standings | The player's chart, and what follows from it |
+| singles, wording, lessons | Titles, the host's words, and the coach's words for a hint's rulings |
+| board, rulings, hints, lines, standings | The player's chart, and what follows from it |
 | progress, shelf, game, keyboard, countdown | State and saving |
 | app, masthead, crate, grid, toolbar, coach, transcript, sign_off, help, artwork | The views |
 
