@@ -102,7 +102,10 @@ pub fn choose(tool: Tool) {
 pub fn click(tool: Tool, target: Target) {
   if @is_solved or (@held is none and tool != :eraser) {
     if target is :square(cell) and @board.song_at(cell) is some(song) { return toggle_held(song) }
-    if not @is_solved { @notice = "Pick up a record first, from the row above the chart." }
+    if not @is_solved {
+      @notice = "Pick up a record first, from the row above the chart."
+    }
+
     return
   }
 
