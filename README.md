@@ -14,6 +14,10 @@ The page is written in Stet, whose pages are experimental. It has only been trie
     stet prove
     stet release                     # writes the site to site/dist
 
+## An open question
+
+**What should the host say when climbs tie?** The ticket that asked for the summer's biggest climb doesn't say, and SPEC.md forbids "biggest" in a tie. It matters on 1,494 of the 2,997 tapes, and on 75 of those a song ties only with itself. For now the host says that the honors are shared, and names each of the tied climbs, which are all marked. Breakfast tape 2 has two, and Midnight tape 232 has the most, seven.
+
 ## The rules
 
 - Each week has exactly one song per position, and a song that drops out never returns.
@@ -52,11 +56,21 @@ Where SPEC.md is silent, the page decides:
 - A hint goes when a record or a ruling changes.
 - From an empty chart, hints alone finish every tape within three hints per square, each appearing within a second.
 
+### The sign-off
+
+- After the biggest hit, the host tells of the summer's biggest climb: the song, the places that it gained from one week to the next, and the week that it arrived in. The line isn't a remark, so it has no tick and isn't counted.
+- If climbs tie, even two by one song, none is called the biggest. The host names them all, as sharing the honors.
+- Each stretch of line that the host tells of is outlined on the chart, and no other is.
+- The line and the outline show just while the chart is restored, and the In and Out rows just while it isn't.
+- When a chart is restored, or opened again, the top of the sign-off comes into view with all of the host's words.
+
 ### What must always hold
 
 - Whatever a hint reveals is right, and follows from what it cites and the player's records and rulings. It never blames a right one, and an unfinished chart always has a hint.
 - A ticked remark is true, and a crossed one false, on every chart that keeps the rules and fits the player's records and unclashing rulings.
 - No ruling moves a record, or stops a right chart from winning.
+- A climb that the host tells of happened on this tape's chart, and is marked there. Nothing about it shows before the chart is restored.
+- Every tape keeps its songs, chart and remarks, and old saves still open.
 
 ## What's proved
 
