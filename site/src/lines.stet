@@ -56,6 +56,8 @@ spec fn are_joined(board: Board, shape: Shape, song: Song, weeks: Int, moves: [M
 // Whether the song is entering or dropping out.
 pub fn Move.is_tail(self) -> Bool { max(@from, @to) == off_chart }
 
+pub fn Move.places_gained(self) -> Int { @from - @to }
+
 // An SVG path. A tail runs to the bottom edge, and stays between the two weeks' records.
 pub fn Move.path(self, shape: Shape) -> Text {
   middle = @week * cell_size
