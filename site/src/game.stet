@@ -3,6 +3,7 @@ import extra/undo
 import widgets/dialog
 import ./board { Board, Cell, Mark }
 import ./chart { Song, Week }
+import ./climbs { climbs_to_salute }
 import ./hints { Hint, find_hint }
 import ./maker { make_puzzle }
 import ./rulings { Kind, Ruling }
@@ -41,6 +42,7 @@ pub live verdicts = @board.verdicts(@shape, @puzzle.clues)
 pub live comebacks = @board.comebacks(@shape)
 pub live clashes = @board.rulings.filter(ruling => @board.clashes_with(@shape, ruling))
 pub live is_solved = @board.shows(@puzzle.answer)
+pub live saluted = climbs_to_salute(@board, @puzzle.answer)
 
 task change_tape {
   restart on @tape

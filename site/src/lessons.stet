@@ -1,6 +1,7 @@
 // Says in plain words what a hint's rulings come to.
 import ./chart { Position, Week }
 import ./rulings { Kind, Ruling }
+import ./wording { listed }
 
 // The rulings are all about the song that has this title, in the order of their weeks.
 pub fn lesson_from(rulings: [Ruling], title: Str) -> Text {
@@ -26,18 +27,4 @@ pub fn lesson_from(rulings: [Ruling], title: Str) -> Text {
   if not phrases.is_empty() { findings.push("wasn't {phrases.join(", nor ")}.") }
 
   "{title} {findings.join(" It ")}"
-}
-
-// As in "1, 2 or 4".
-fn listed(numbers: [Int], conjunction: Str) -> Text {
-  var text = ""
-  for index, number in numbers {
-    if index > 0 {
-      text.add(if index == numbers.size - 1 { " {conjunction} " } else { ", " })
-    }
-
-    text.add("{number}")
-  }
-
-  text
 }

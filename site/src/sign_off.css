@@ -10,10 +10,11 @@ section {
   animation: rise 0.5s;
 }
 
-header { display: flex; align-items: center; gap: 0.9rem }
-.record { flex: none; width: 4rem; height: 4rem; animation: spin 2.5s ease-out }
+header { display: grid; grid-template-columns: auto 1fr; align-items: center; gap: 0.5rem 0.9rem }
+.record { width: 4rem; height: 4rem; animation: spin 2.5s ease-out }
 h3 { margin: 0; font: 800 1.3rem/1.25 var(--font-heading); color: var(--lamp) }
 p { margin: 0; font-size: 0.9rem; line-height: 1.35 }
+.salute { grid-column: 1 / -1 }
 
 ol { display: grid; grid-template-columns: auto 1fr auto; gap: 0.15rem 0.6rem; margin: 0; padding: 0 }
 li { display: grid; grid-column: 1 / -1; grid-template-columns: subgrid; align-items: center; margin: 0; font-size: 0.8rem }

@@ -4,9 +4,11 @@ import ./artwork { Record }
 import ./chart { Chart }
 import ./countdown
 import ./game
+import ./lines { Move }
 import ./shelf { address_of }
 import ./singles { Single }
 import ./standings { biggest_hit, standings_of }
+import ./wording { counted, listed }
 
 pub view SignOff() {
   live standings = standings_of(game.puzzle.answer)
@@ -18,6 +20,7 @@ pub view SignOff() {
         <h3>"That's our summer!"</h3>
         <p>{last_word(game.puzzle.answer, game.singles)}</p>
       </div>
+      if salute(game.saluted, game.singles) is some(words) { <p class="salute">{words}</p> }
     </header>
     <ol aria-label="Points for the summer">
       for standing in @standings {
@@ -49,4 +52,25 @@ fn last_word(chart: Chart, singles: [Single]) -> Text {
     else return "It's a dead heat at the top, so they'll have to share the crown."
   single = singles[best]
   "The biggest hit of them all was {single.title}, by {single.artist}."
+}
+
+// The host says "biggest" only when there's no tie, even between two climbs by one song.
+fn salute(climbs: [Move], singles: [Single]) -> Text? {
+  first = try climbs.first()
+  places = counted(first.places_gained(), "place")
+  if climbs.size == 1 {
+    title = singles[first.song].title
+    return "The summer's biggest climb was {title}, up {places} in week {first.week + 1}."
+  }
+
+  var mentions = List<Text>()
+  for song, single in singles {
+    weeks = climbs.filter(climb => climb.song == song).map(climb => climb.week + 1)
+    if weeks.is_empty() { continue }
+    noun = if weeks.size == 1 { "week" } else { "weeks" }
+    mentions.push("{single.title} in {noun} {listed(weeks, "and")}")
+  }
+
+  // Some titles have a comma.
+  "The climbing honors are shared, at {places} each: {mentions.join("; ")}."
 }

@@ -1,6 +1,8 @@
-import test_tabs { css, open_tab, wait }
+import test_tabs { BrowserTab, css, open_tab, wait }
 import ./player { drawn, fill_in, first_answer, open_restored, square }
-import ./samples { chart_from }
+import ./lines { Move }
+import ./samples { a, chart_from }
+import ./singles { Single }
 
 with test_tabs
 
@@ -31,6 +33,51 @@ test "the host crowns nobody in a tie" {
   chart = chart_from("AB AB AB BA BA BA", 2, 2) else panic("it keeps the rules")
   expect last_word(chart, []) == "It's a dead heat at the top, so they'll have to share the crown."
 }
+
+fn host_words(tab: BrowserTab) -> List<Text> { tab.texts(css("#sign-off p")) }
+
+const first_words: List<Text> = [
+  "The biggest hit of them all was Barefoot Radar, by Lola Zephyr.",
+  "The summer's biggest climb was Echo Motel, up two places in week 2.",
+]
+
+test "the host tells of the biggest climb after the biggest hit, and it isn't a remark" {
+  tab = open_tab("/")
+  fill_in(tab, first_answer)
+  expect tab.texts(css("#sign-off :is(p, li:first-child b)")) == first_words + ["23"]
+  expect tab.texts(css(".tally")) == ["14/14 fit"] and tab.count(css(".verdict")) == 14
+}
+
+test "the host gives the biggest climb's song, its places and its week" {
+  (show, number, climb) = each(
+    ("breakfast", 5, "Flamingo Fever, up three places in week 4"),
+    ("drivetime", 4, "Hula Hotline, up three places in week 6"),
+    ("midnight", 14, "Escalator Love, up four places in week 2"),
+    ("midnight", 134, "Airmail Heart, up five places in week 2"),
+  )
+  tab = open_restored(show, number)
+  expect host_words(tab)[1..] == ["The summer's biggest climb was {climb}."]
+  if number == 5 {
+    expect host_words(tab)[0].contains("them all was Flamingo Fever")
+  }
+}
+
+test "the host calls no climb the biggest in a tie, even if one song made them all" {
+  (show, number, climbs) = each(
+    ("breakfast", 2, "Borrowed Bike in week 6; Flip-Flop Waltz in week 3"),
+    ("midnight", 990, "Firefly Taxi in weeks 2, 4 and 6"),
+    (
+      "midnight",
+      232,
+      "Arcade Angel in week 2; Bandstand Fog in week 5; Call Me Collect in weeks 3 and 4; Firefly Taxi in weeks 2, 4 and 6",
+    ),
+  )
+  expect host_words(open_restored(show, number))[1..]
+    == ["The climbing honors are shared, at two places each: {climbs}."]
+}
+
+expect salute([Move { song: a, week: 5, from: 2, to: 1 }], [Single { title: "Alone", artist: "" }])
+  == "The summer's biggest climb was Alone, up one place in week 6."
 
 test "the tune counts down each week, and stops at its end or when the chart is cleared" {
   tab = open_tab("/")
