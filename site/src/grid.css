@@ -51,6 +51,10 @@
 .lines .held { stroke-width: calc(var(--line, 9px) * 1.45) }
 .lines .tail { stroke-width: 3px; stroke-dasharray: 0 7px }
 
+/* The climb that the host salutes runs between two rails, which no other line has. */
+.saluted .outline { stroke: var(--cream); stroke-width: calc(var(--line, 9px) * 1.9 + 7px) }
+.saluted .gap { stroke: var(--vinyl); stroke-width: calc(var(--line, 9px) * 1.9 + 1px) }
+
 .square {
   --disc: min(max(54cqh, 2.1rem), 82cqh, 62cqw, 3.9rem);
   position: relative;
@@ -165,7 +169,7 @@
 }
 
 .solved { box-shadow: 0 0 0 2px var(--lamp), 0 0 3rem #ffb43a30 }
-.solved .lines path { filter: drop-shadow(0 0 4px color-mix(in srgb, var(--song) 55%, transparent)) }
+.solved .lines > path { filter: drop-shadow(0 0 4px color-mix(in srgb, var(--song) 55%, transparent)) }
 .solved .record { animation: spin 1.8s ease-out }
 
 @keyframes spin { from { rotate: -2turn } }

@@ -54,6 +54,14 @@ view Lines() {
         d={move.path(game.shape)}
       />
     }
+    // These come last, so that no other line crosses them.
+    for climb in game.saluted key (climb.song, climb.week) {
+      <g class="saluted song-{climb.song}">
+        <path class="outline" d={climb.path(game.shape)}/>
+        <path class="gap" d={climb.path(game.shape)}/>
+        <path class.held={game.held == climb.song} d={climb.path(game.shape)}/>
+      </g>
+    }
   </svg>
 }
 

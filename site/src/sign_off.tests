@@ -1,5 +1,5 @@
 import test_tabs { BrowserTab, css, open_tab, wait }
-import ./player { drawn, fill_in, first_answer, open_restored, square }
+import ./player { drawn, fill_in, first_answer, open_restored, rule, square }
 import ./lines { Move }
 import ./samples { a, chart_from }
 import ./singles { Single }
@@ -78,6 +78,63 @@ test "the host calls no climb the biggest in a tie, even if one song made them a
 
 expect salute([Move { song: a, week: 5, from: 2, to: 1 }], [Single { title: "Alone", artist: "" }])
   == "The summer's biggest climb was Alone, up one place in week 6."
+
+// A song's letter, the week that it climbed into, and its two positions.
+type Stretch = (u8, Int, Int, Int)
+
+fn marks_just(tab: BrowserTab, stretches: [Stretch]) -> Bool {
+  tab.count(css(".saluted")) == stretches.size and stretches.all(((letter, week, from, to)) => {
+    (x, start, end) = (100 * (week - 1), 100 * from - 50, 100 * to - 50)
+    path = "M{x - 50} {start}C{x} {start} {x} {end} {x + 50} {end}"
+    tab.count(css(".saluted.song-{letter - 'A'} .outline[d='{path}']")) == 1
+  })
+}
+
+test "just the climbs that the host tells of are marked" {
+  expect marks_just(open_restored("breakfast", 1), [('E', 2, 4, 2)])
+  expect marks_just(open_restored("breakfast", 5), [('F', 4, 4, 1)])
+  expect marks_just(open_restored("drivetime", 4), [('H', 6, 5, 2)])
+  expect marks_just(open_restored("midnight", 14), [('E', 2, 6, 2)])
+  expect marks_just(open_restored("breakfast", 2), [('B', 6, 3, 1), ('F', 3, 4, 2)])
+  expect marks_just(open_restored("midnight", 990), [
+    ('F', 2, 6, 4), ('F', 4, 6, 4), ('F', 6, 3, 1),
+  ])
+}
+
+fn has_salute(tab: BrowserTab) -> Bool {
+  host_words(tab) == first_words and marks_just(tab, [('E', 2, 4, 2)])
+}
+
+fn has_no_salute(tab: BrowserTab) -> Bool {
+  not tab.has_text(css("body"), "biggest climb was") and marks_just(tab, [])
+}
+
+test "the line and the mark show just while the chart is restored" {
+  tab = open_tab("/")
+  fill_in(tab, "DBFE BEDF BEDA BDEC BEDC BDE.")
+  rule(tab, "B", "in", 1)
+  expect has_no_salute(tab)
+  fill_in(tab, ".... .... .... .... .... ...A")
+  expect has_no_salute(tab)
+  tab.click("Undo")
+  fill_in(tab, ".... .... .... .... .... ...C")
+  expect has_salute(tab)
+  tab.click("Undo")
+  expect has_no_salute(tab) and tab.texts(css("#in-1 .ruling")) == ["B"]
+  tab.click("Redo")
+  tab.reload()
+  expect has_salute(tab)
+  tab.click("Start over")
+  tab.click("Clear the chart")
+  expect has_no_salute(tab)
+}
+
+test "the line and the mark don't follow the player to a tape that hasn't been played" {
+  tab = open_restored("drivetime", 4)
+  expect tab.has_text(css("body"), "biggest climb was") and tab.count(css(".saluted")) == 1
+  tab.click("Next tape")
+  expect has_no_salute(tab)
+}
 
 test "the tune counts down each week, and stops at its end or when the chart is cleared" {
   tab = open_tab("/")
