@@ -142,6 +142,16 @@ test "a line is centered between its two squares" {
   expect (2.0 * line.y + line.height - first.y - last.y - last.height).abs() < 2.0
 }
 
+test "a restored chart's lines still meet their squares, with the trays gone" {
+  tab = open_restored("breakfast", 1)
+  (width, height) = each((1366, 768), (390, 800))
+  tab.resize(width, height)
+  line = tab.bounding_box(css(".saluted .outline"))
+  (top, bottom) = (tab.bounding_box(square(2, 2)), tab.bounding_box(square(1, 4)))
+  expect (line.x + line.width / 2.0 - top.x).abs() < 1.0
+  expect (2.0 * line.y + line.height - top.y - bottom.y - bottom.height).abs() < 2.0
+}
+
 test "nothing that a player does at random breaks the page" {
   set_time_limit(120s)
   open_tab("/").run_random_steps(80)

@@ -168,7 +168,7 @@
   white-space: nowrap;
 }
 
-.solved { box-shadow: 0 0 0 2px var(--lamp), 0 0 3rem #ffb43a30 }
+.solved { --tray: 0px; box-shadow: 0 0 0 2px var(--lamp), 0 0 3rem #ffb43a30 }
 .solved .lines > path { filter: drop-shadow(0 0 4px color-mix(in srgb, var(--song) 55%, transparent)) }
 .solved .record { animation: spin 1.8s ease-out }
 

@@ -14,6 +14,15 @@ pub view Grid() {
   // The Tab key stops at just one square or tray, and the arrow keys reach the rest.
   var tab_stop = Target.square(Cell { week: 0, position: 1 })
 
+  // A restored chart has no trays, and the Tab key mustn't lose its way into the grid.
+  task leave_trays {
+    run while game.is_solved
+
+    if @tab_stop is :tray(week, _) {
+      @tab_stop = :square(Cell { week, position: game.shape.positions })
+    }
+  }
+
   <div class="chart" class.solved={game.is_solved}>
     <Lines/>
     <div role="grid" aria-label="Chart positions by week">
@@ -33,8 +42,10 @@ pub view Grid() {
           }
         </div>
       }
-      <Trays label="In" kind={:ruled_in} tab_stop={edit @tab_stop}/>
-      <Trays label="Out" kind={:ruled_out} tab_stop={edit @tab_stop}/>
+      if not game.is_solved {
+        <Trays label="In" kind={:ruled_in} tab_stop={edit @tab_stop}/>
+        <Trays label="Out" kind={:ruled_out} tab_stop={edit @tab_stop}/>
+      }
     </div>
   </div>
 }

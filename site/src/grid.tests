@@ -161,10 +161,23 @@ test "an Out that the records go against is red, counts for nothing, and doesn't
   expect tab.texts(css(".kept")) == ["A second straight week at number one for Barefoot Radar."]
   fill_in(tab, "DBFE .EDF .EDA BDEC BEDC BDEC")
   expect drawn(tab) == first_answer and coach(tab) == "The chart is restored!"
-  rule(tab, "A", "in", 1)
-  expect tab.count(css(".ruling")) == 0 and coach(tab) == "The chart is restored!"
+  strike(tab, "A", 1, 1)
+  expect tab.count(css(".ruling, .tray")) == 0 and coach(tab) == "The chart is restored!"
   tab.click("Undo")
   expect tab.texts(css(".ruled-out")) == ["B"]
+}
+
+test "the keys still work when a restored chart takes away the tray that had the focus" {
+  tab = open_tab("/")
+  fill_in(tab, first_answer)
+  tab.click("Undo")
+  tab.press_in(tray("out", 3), "ctrl+shift+z")
+  expect tab.attribute(css(`.chart [tabindex="0"]`), "id") == "cell-3-4"
+  tab.press("ctrl+z")
+  expect tab.count(css(".tray")) == 12
+  tab.press("ctrl+shift+z")
+  tab.press_in(square(2, 4), "down")
+  expect tab.is_focused(square(2, 4))
 }
 
 test "filling a week without an In song is a clash, which is named along with a return" {

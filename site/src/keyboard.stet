@@ -67,8 +67,10 @@ fn move_focus(from: Target, across: Int, down: Int) {
 
 // A week's squares and trays, from the top down.
 fn column_of(week: Week) -> List<Target> {
-  List.filled_by(game.shape.positions, row => Target.square(Cell { week, position: row + 1 }))
-    + [Target.tray(week, :ruled_in), :tray(week, :ruled_out)]
+  squares =
+    List.filled_by(game.shape.positions, row => Target.square(Cell { week, position: row + 1 }))
+  if game.is_solved { return squares }
+  squares + [Target.tray(week, :ruled_in), :tray(week, :ruled_out)]
 }
 
 fn has_modifier(event: KeyEvent) -> Bool { event.ctrl or event.meta or event.alt }

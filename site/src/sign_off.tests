@@ -102,14 +102,18 @@ test "just the climbs that the host tells of are marked" {
 }
 
 fn has_salute(tab: BrowserTab) -> Bool {
-  host_words(tab) == first_words and marks_just(tab, [('E', 2, 4, 2)])
+  host_words(tab) == first_words
+    and marks_just(tab, [('E', 2, 4, 2)])
+    and tab.count(css(".trays")) == 0
 }
 
 fn has_no_salute(tab: BrowserTab) -> Bool {
-  not tab.has_text(css("body"), "biggest climb was") and marks_just(tab, [])
+  not tab.has_text(css("body"), "biggest climb was")
+    and marks_just(tab, [])
+    and tab.texts(css(".trays .label")) == ["In", "Out"]
 }
 
-test "the line and the mark show just while the chart is restored" {
+test "the line and the mark take the place of the In and Out rows just while the chart is restored" {
   tab = open_tab("/")
   fill_in(tab, "DBFE BEDF BEDA BDEC BEDC BDE.")
   rule(tab, "B", "in", 1)
