@@ -62,7 +62,7 @@ Where SPEC.md is silent, the page decides:
 - If climbs tie, even two by one song, none is called the biggest. The host names them all, as sharing the honors.
 - Each stretch of line that the host tells of is outlined on the chart, and no other is.
 - The line and the outline show just while the chart is restored, and the In and Out rows just while it isn't.
-- When a chart is restored, or opened again, the top of the sign-off comes into view with all of the host's words.
+- When a chart is restored, or opened again, the top of the sign-off comes into view with all of the host's words. A reload keeps the place that the player had scrolled a phone's page to.
 
 ### What must always hold
 

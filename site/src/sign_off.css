@@ -10,7 +10,7 @@ section {
   animation: rise 0.5s;
 }
 
-header { display: grid; grid-template-columns: auto 1fr; align-items: center; gap: 0.5rem 0.9rem }
+header { display: grid; grid-template-columns: auto 1fr; align-items: center; gap: 0.5rem 0.9rem; scroll-margin: 2rem 0 0.5rem }
 .record { width: 4rem; height: 4rem; animation: spin 2.5s ease-out }
 h3 { margin: 0; font: 800 1.3rem/1.25 var(--font-heading); color: var(--lamp) }
 p { margin: 0; font-size: 0.9rem; line-height: 1.35 }
@@ -23,6 +23,11 @@ li b { text-align: right; font-variant-numeric: tabular-nums }
 
 small { font-size: 0.72rem; color: var(--faded) }
 footer { display: flex; flex-wrap: wrap; gap: 0.5rem }
+
+/* The host's words have to clear the tallest restored chart, which sticks to the top of a phone. */
+@media (max-width: 56rem) and (min-height: 40rem) {
+  header { scroll-margin-top: 28rem }
+}
 
 @keyframes rise { from { opacity: 0 } }
 @keyframes spin { from { rotate: -3turn } }

@@ -13,8 +13,8 @@ import ./wording { counted, listed }
 pub view SignOff() {
   live standings = standings_of(game.puzzle.answer)
 
-  <section id="sign-off" class="dark" on.mount={Window.scroll_into_view("sign-off")}>
-    <header class="song-{@standings[0].song}">
+  <section id="sign-off" class="dark" on.mount={come_into_view()}>
+    <header id="host-words" class="song-{@standings[0].song}">
       <Record song={@standings[0].song} class="record"/>
       <div>
         <h3>"That's our summer!"</h3>
@@ -45,6 +45,12 @@ pub view SignOff() {
       </button>
     </footer>
   </section>
+}
+
+// If there isn't room for all of the sign-off, the host's words come first.
+fn come_into_view() {
+  Window.scroll_into_view("sign-off")
+  Window.scroll_into_view("host-words")
 }
 
 fn last_word(chart: Chart, singles: [Single]) -> Text {

@@ -1,4 +1,4 @@
-import test_tabs { BrowserTab, css, open_tab, wait }
+import test_tabs { BrowserTab, css, open_blank_tab, open_tab, wait }
 import ./player { drawn, fill_in, first_answer, open_restored, rule, square }
 import ./lines { Move }
 import ./samples { a, chart_from }
@@ -175,4 +175,74 @@ test "in a narrow window, Shift+Tab doesn't leave the focus hidden behind the ch
   desk = tab.bounding_box(css(".desk"))
   expect tab.is_focused("Play another tape")
   expect tab.bounding_box("Play another tape").y >= desk.y + desk.height
+}
+
+// Whether the top of the sign-off and all of the host's words can be seen, and the chart too.
+fn shows_host_and_chart(tab: BrowserTab, height: Int) -> Bool {
+  wait(1s)
+  (desk, pages) = (tab.bounding_box(css(".desk")), tab.bounding_box(css(".pages")))
+  (card, words) = (tab.bounding_box(css("#sign-off")), tab.bounding_box(css("#sign-off header")))
+  chart = tab.bounding_box(css(".chart"))
+  is_beside_desk = desk.x + desk.width <= card.x
+  (is_beside_desk or desk.y + desk.height <= card.y)
+    and max(0.0, pages.y) <= card.y
+    and words.y + words.height <= min(F64(height), pages.y + pages.height)
+    and 0.0 <= chart.y
+    and chart.y + chart.height <= F64(height)
+}
+
+test "a chart that's restored by hints is in view with all of the host's words" {
+  set_time_limit(120s)
+  (number, width, height) = each((19, 390, 800), (19, 1366, 768), (7, 390, 800))
+  tab = open_tab("/?show=midnight&tape={number}")
+  tab.resize(width, height)
+  for _ in 0..3 * 36 {
+    if tab.is_disabled("Hint") { break }
+    tab.press("?")
+    tab.click("Reveal it")
+  }
+
+  expect shows_host_and_chart(tab, height)
+  if number == 19 {
+    expect tab.texts(css("#sign-off header :is(h3, p)")) == [
+      "That's our summer!",
+      "The biggest hit of them all was Eleven Tuesdays, by Teddy Sorbet.",
+      "The summer's biggest climb was Ice Cube Cha-Cha, up three places in week 3.",
+    ]
+  }
+}
+
+test "the longest sign-off comes into view from either end of the transcript, and when reopened" {
+  set_time_limit(120s)
+  (width, height) = each((340, 660), (390, 800), (890, 640), (1366, 768))
+  tab = open_blank_tab()
+  tab.add_touch_screen()
+  tab.resize(width, height)
+  tab.visit("/?show=midnight&tape=232")
+  tab.store(:local, "shelf", `{"restored":[{"show":"midnight","number":232}]}`)
+  tab.click("Start over")
+  tab.click("Clear the chart")
+  for distance in [5000.0, -5000.0] {
+    tab.scroll_by(css(if width > 896 { ".pages" } else { ".coach" }), 0.0, distance)
+    wait(1s)
+    tab.press("ctrl+z")
+    expect shows_host_and_chart(tab, height)
+    tab.press("ctrl+shift+z")
+  }
+
+  tab.press("ctrl+z")
+  tab.click("Next tape")
+  tab.click("Previous tape")
+  expect shows_host_and_chart(tab, height)
+  tab.reload()
+  expect shows_host_and_chart(tab, height)
+}
+
+test "the host's words come into view on a phone that's too short to pin the chart" {
+  tab = open_tab("/")
+  tab.resize(740, 360)
+  fill_in(tab, first_answer)
+  wait(1s)
+  words = tab.bounding_box(css("#sign-off header"))
+  expect 0.0 <= tab.bounding_box(css("#sign-off")).y and words.y + words.height <= 360.0
 }
