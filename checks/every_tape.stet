@@ -1,8 +1,9 @@
 // Makes every tape, checks that it's the puzzle that it has always been, and plays it to its end by
-// hints alone, in three for each square at most.
+// hints alone, in three for each square at most. Each has to have a climb for the host to salute.
 import codec
 import sha256 { Sha256 }
 import /site/src/board { Board, cells_of }
+import /site/src/climbs { climbs_to_salute }
 import /site/src/hints { find_hint }
 import /site/src/maker { make_puzzle }
 import /site/src/puzzle { Puzzle }
@@ -75,6 +76,9 @@ fn faults_in(show: Show) -> List<Text> {
     puzzle = make_puzzle(tape)
     hash.add(described(tape, puzzle))
     if not hints_finish(puzzle) { faults.push("the hints don't finish tape {number} in time") }
+    if climbs_to_salute(Board.showing(puzzle.answer), puzzle.answer).is_empty() {
+      faults.push("tape {number} has no climb to salute")
+    }
   }
 
   fingerprint = codec.hex(hash.digest()[..16])
