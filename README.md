@@ -2,7 +2,7 @@
 
 A logic puzzle. Six weeks of a record chart are lost, and only the radio host's chatter survives. Put each song back where it was, and the positions join into a chart of rises and falls.
 
-Pick up a record by its sleeve, or by its title in the transcript, and choose a square. You can also drag it, or type its letter. The pencil notes a song's possible places. Strike rules a song out of a square, and the trays under each week rule it In or Out. A remark is ticked when your chart makes it true, and crossed when your chart goes against it. A hint is one step. It points to a square or names a song, shows what it rests on, and reveals the rest only if you ask.
+Pick up a record by its sleeve, or by its title in the transcript, and choose a square. You can also drag it, or type its letter. The pencil notes a song's possible places. Strike rules a song out of a square, and the trays under each week rule it In or Out. A remark is ticked when your chart makes it true, and crossed when your chart goes against it. A hint is one step. It points to a square or names a song, shows what it rests on, and reveals the rest only if you ask. Once the chart is restored, the host signs off with the summer's biggest hit, its biggest climb and the standings.
 
 There are three shows, from a Top 4 with six songs to a Top 6 with ten, and each has 999 tapes. A link such as `?show=midnight&tape=12` always gives the same puzzle. Your work is saved in the browser.
 
@@ -86,6 +86,7 @@ Where SPEC.md is silent, the page decides:
 - **Winning.** A chart wins only if every square is right, and one that keeps the rules and fits every remark always wins, whatever its rulings.
 - **Hints.** A hint reports a wrong record whenever there is one, or else a wrong ruling, and never blames a right one. Any other hint reveals a song for an empty square, or rulings about one song, and displaces no record. What it reveals is right. It follows from the player's records and rulings, one song per position, and just what the hint cites: one of the tape's remarks, the rule that a song never returns, or neither. That there's always a hint to give is only tested, and so are the order of the steps, and that their rulings are new.
 - **The sign-off** lists each song once, with the points that it earned on the chart, from most to fewest. A song is the biggest hit just when it earned more than every other.
+- **The climbs to salute** are just those on the chart that no other climb beats, each listed once, so there's a single one just when there's no tie. None is a new entry, the player's own records show each, and there are none until every square is right. The host's line and the outline are both made from that list, which is only tested.
 - **Saves.** Whatever was saved, the board that's loaded has only its tape's songs and squares. A tape that hasn't been played opens empty. An unfinished board comes back as it was, and a finished one comes back finished, with no rulings. Saving one tape changes no other, and only a finished board marks a tape as restored. The trip through JSON and the browser's storage is only tested, and so is what's rescued from a damaged save.
 
 These proofs are about values, and about remarks as remarks.stet defines them. They stop short of the English, of what's drawn, and of game.stet and shelf.stet, which hand the rules the current tape and board.
@@ -97,10 +98,10 @@ These proofs are about values, and about remarks as remarks.stet defines them. T
 
 ## What's only tested
 
-- **Every tape.** test/every_tape.sh makes all 2,997, holds their singles, charts and remarks to a fingerprint, and finishes each by hints alone, in three per square at most. It runs native code, and page tests check a few links of each show in the page's JavaScript. Hints also have to finish random boards of right records and rulings. Their speed was measured by hand, at under a tenth of a second in Chromium on six Midnight tapes.
+- **Every tape.** test/every_tape.sh makes all 2,997, holds their singles, charts and remarks to a fingerprint, finishes each by hints alone, in three per square at most, and finds a climb to salute on each. It runs native code, and page tests check a few links of each show in the page's JavaScript. Hints also have to finish random boards of right records and rulings. Their speed was measured by hand, at under a tenth of a second in Chromium on six Midnight tapes.
 - **The host's English.** listener.tests reads a line back into a remark, with no code from the wording. Every way of saying every remark has to come back as that remark, so a new or changed line fails until the listener is taught it. Nine tapes' transcripts are read from the page in the same way. Whether the listener has the English right is a matter for a reader, and so is whether the small talk says nothing about the chart.
 - **Two tabs.** Their charts, undo, redo and hints are compared with a model, over random steps.
-- **The page.** The glossary, the coach's words, the drawing, the keys, dragging and the layout are tested by example. The order of the closing tune is tested, but its sound isn't.
+- **The page.** The glossary, the coach's words, the sign-off's words, the drawing, the keys, dragging and the layout are tested by example. The order of the closing tune is tested, but its sound isn't.
 
 ## The code
 
@@ -112,7 +113,7 @@ It's all in site/src, but for the program in checks/ that test/every_tape.sh bui
 | options, facts, clues, solver, puzzle | Deduction, and the proof that a puzzle has one answer |
 | tapes, summers, host, maker | Making a puzzle from a tape's number |
 | singles, wording, lessons | Titles, the host's words, and the coach's words for a hint's rulings |
-| board, rulings, hints, lines, standings | The player's chart, and what follows from it |
+| board, rulings, hints, lines, standings, climbs | The player's chart, and what follows from it |
 | progress, shelf, game, keyboard, countdown | State and saving |
 | app, masthead, crate, grid, toolbar, coach, transcript, sign_off, help, artwork | The views |
 
