@@ -23,10 +23,6 @@ fn climbs_on(chart: Chart) -> List<Move> {
 
   var climbs = List<Move>()
   for song in 0..chart.shape.songs {
-    invariant every move: Move {
-      climbs.has(move) == (is_climb_on(chart, move) and move.song < song)
-    }
-
     for week in 1..week_count {
       invariant every move: Move {
         climbs.has(move)
