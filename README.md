@@ -78,18 +78,23 @@ Where SPEC.md is silent, the page decides:
 - **One answer.** Every remark on a tape is true of its chart, and no other chart that keeps the rules makes them all true. The solver never crosses out a chart that fits.
 - **The host's terms.** A song is a week's biggest climber, biggest faller or highest new entry just when it beats all the others, so never in a tie. A new entry is never said to climb, or a song that drops out to fall, and a streak's length is exact.
 - **Fair remarks.** A tape's remarks name only its own songs, and none misleads in the three ways above.
-- **The player's chart** never has two songs in a square, one song twice in a week, or a song both In and Out. Placing, erasing, pencilling and ruling change only the marks that they should, so no ruling moves a record. A note shows just while its square is empty, its song has no position that week, and no strike or Out excludes it.
+- **The player's chart** never has two songs in a square, one song twice in a week, or a song both In and Out. Placing, erasing and pencilling change only the marks that they should, and no ruling changes a record or a note. That a new ruling removes no other, except its opposite In or Out, is only tested.
+- **Notes.** A note shows just while its square is empty, its song has no position that week, and no strike or Out excludes it.
 - **Clashes.** Records go against a ruling in just the three ways above, and never against one that could be right along with them.
-- **Ticks.** A ticked remark is true, and a crossed one is false, on every chart that fits the records and the unclashing rulings, even one where a song returns. That remarks do get their ticks and crosses, all of them on a full chart, is only tested, and so is that a clashing ruling changes none.
-- **Lines** join two squares in neighboring weeks just when a song has a record in each. A record has a tail, for entering or dropping out, toward a neighboring week where its song is Out, or that's full without it. Every tail is right on every chart that fits the records and the unclashing rulings.
-- **A song that returns** is found just when the rule above says so, and none is blamed on a chart that could still be finished within the rules and the unclashing rulings.
+- **Ticks.** However the player's chart is finished, a ticked remark is true and a crossed one is false, even if a song returns. It's only tested that remarks do get their ticks and crosses, that a full chart settles them all, and that a clashing ruling changes none.
+- **Lines** join two squares in neighboring weeks just when a song has a record in each. A record has a tail, for entering or dropping out, toward a neighboring week where its song is Out, or that's full without it. Every tail is right however the chart is finished.
+- **A song that returns** is found just when the rule above says so. None is blamed if the chart could still be finished with no return.
 - **Winning.** A chart wins only if every square is right, and one that keeps the rules and fits every remark always wins, whatever its rulings.
-- **Hints.** A hint reports a wrong record whenever there is one, or else a wrong ruling, and never blames a right one. Any other hint reveals a song for an empty square, or rulings about one song, and displaces no record. What it reveals is right. It follows from the player's records and rulings, one song per position, and just what the hint cites: one of the tape's remarks, the rule that a song never returns, or neither. That there's always a hint to give is only tested, and so are the order of the steps, and that their rulings are new.
+- **Hints about mistakes.** A hint reports a wrong record whenever there is one, or else a wrong ruling, and never blames a right one.
+- **Other hints** offer a song for an empty square, with no record displaced, or rulings about one song. What's offered is right. It follows from the player's records and rulings, one song per position, and at most one thing that the hint cites: a remark on the tape, or the rule that a song never returns. It's only tested that there's always a hint, that steps come in the order above, and that their rulings are new.
 - **The sign-off** lists each song once, with the points that it earned on the chart, from most to fewest. A song is the biggest hit just when it earned more than every other.
-- **The climbs to salute** are just those on the chart that no other climb beats, each listed once, so there's a single one just when there's no tie. None is a new entry, the player's own records show each, and there are none until every square is right. The host's line and the outline are both made from that list, which is only tested.
-- **Saves.** Whatever was saved, the board that's loaded has only its tape's songs and squares. A tape that hasn't been played opens empty. An unfinished board comes back as it was, and a finished one comes back finished, with no rulings. Saving one tape changes no other, and only a finished board marks a tape as restored. The trip through JSON and the browser's storage is only tested, and so is what's rescued from a damaged save.
+- **The biggest climb.** The game picks out the chart's biggest climb, or all that tie, each once. None is a new entry, and none is picked until every square is right. It's only tested that the host and the outline then give those climbs, with the right songs, weeks and number of places.
+- **Saves.** A loaded chart has only its tape's songs and squares, and a tape that isn't in the save opens empty. An unfinished chart comes back as it was, and a finished one comes back finished, with no rulings. Saving one tape changes no other, and only a finished chart marks a tape as restored. Writing the save to the browser and reading it back are only tested. So is rescuing a damaged one, where one tape can be mistaken for another (see REVIEWS.md).
 
-These proofs are about values, and about remarks as remarks.stet defines them. They stop short of the English, of what's drawn, and of game.stet and shelf.stet, which hand the rules the current tape and board.
+The proofs have two limits in common:
+
+- "Finishing" a chart means filling it in while keeping the player's records and unclashing rulings. If those leave no way to fill it, as when a song is In but struck from every square, nothing is proved about whether its ticks, crosses and tails are right.
+- They cover the game's rules, and not the page around them. The host's English, what's drawn or highlighted, and what a click or a key does are only tested. That includes Undo, a hint's "Reveal it" and "Take it off", and handing the rules the right tape and chart.
 
 ## What's checked as it runs
 
