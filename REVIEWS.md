@@ -30,3 +30,22 @@ Three small bugs turned up, each against a rule in README.md. No tape, hint or s
 - **Should rulings that leave no possible chart get their own warning?** On Breakfast tape 1, rule D In for week 1 and strike it from all four squares. No ruling is red, but the remark that Echo Motel is week 2's biggest climber is crossed. Five Ins in that Top 4 week get no warning at all. Hint is the only way to be told which ruling is wrong.
 - **Should a bad link say so?** `?show=midnight&tape=12.`, with a sentence's full stop, opens the last tape played, or Breakfast tape 1, without a word. So does `show=Midnight`.
 - **Is this much lost work acceptable?** README.md allows all three, and the first two were settled in an earlier ticket. A save that lacks its last character opens every tape empty, unannounced. A browser that was killed lost the two moves of its last two seconds. Start over can't be undone after a look at the next tape.
+
+## 2027-01-08, at 5133eee
+
+No new bug turned up. The code hasn't changed since the review above, so its three bugs and six questions stand, and weren't tried again.
+
+**Tried,** all on the released page in Chromium:
+
+- **Every tape, as the page's JavaScript makes it.** A separate reader and an exhaustive search found just one answer to each of the 2,997 transcripts, and it's the chart that's drawn. Each tape's standings, biggest hit, salute and outlines are right. The slowest took 0.8 s to open.
+- **Random play against a separate model:** about 16,000 steps on 79 games, with wrong moves, Erase, Undo, Redo and reloads. The squares, trays, clashes, returns and the count of each song's lines and tails always matched, and no tick or cross that was sampled was false. Each of about 3,600 hints blamed a real mistake or followed from what it cited. The coach's words gave just the rulings that were revealed.
+- **Every hint on Midnight tapes 1 and 19,** in nine window sizes. The cited remark was never hidden by the pinned chart.
+- **Also:** a save with about 1,000 unfinished tapes (under 0.2 s a move); storage that's blocked, or cleared from another tab; Caps Lock, a Russian layout, and keys after the focused button goes; double clicks on "Reveal it" and "Clear the chart"; stopping and restarting the tune; ten notes in a square; large type; forced colors; and the accessibility tree. No real screen reader or phone was used.
+
+### For the owner to decide
+
+- **Should the game work in a high-contrast theme?** With forced colors emulated, on Breakfast tape 1, strike D from number 1 in week 1. The square shows a plain bold D with no slash, which reads as "D goes here", though How to play says that it's slashed. Hint speaks of "the highlighted remark", but neither the remark nor the square is marked.
+- **Should a hint say which remark it means?** On an empty Breakfast tape 1, press Hint. The coach says "Your chart and the highlighted remark are enough to settle number 1 in week 2", but nothing in the accessibility tree tells that remark from the other 13. So a player who listens can't learn what the hint rests on.
+- **Should a short laptop window show the coach?** At 1280 by 585, press Hint on Midnight tape 19. The button is in view, but the hint's words and "Reveal it" are wholly below the window's edge, and the page doesn't scroll to them. The coach's warnings go in the same place. It fits at 1366 by 625.
+- **Should four Ins fill a Top 4 week?** On Breakfast tape 1, place F at number 4 in week 2, and rule A, B, D and E In for week 3. "Foam Party Blues has just dropped off the chart" has to be true, but it isn't ticked, though How to play says that a remark is ticked "once your records and rulings make it true". Place F in week 4 too, and there's no warning of a return. Hints don't count a week's songs either: on Breakfast tape 5, taking every hint, the 16th offers rulings, though week 3's biggest faller already settles number 1 in week 2.
+- **Should more than the sleeves be draggable?** README.md says to pick up a record by its sleeve or its title, and that "you can also drag it". Dragging a title from the transcript does nothing, and nor does dragging a placed record to another square.
