@@ -1,4 +1,4 @@
-import test_tabs { css, open_tab, wait }
+import test_tabs { BoundingBox, BrowserTab, css, open_tab, wait }
 import ./player { coach, drawn, fill_in, first_answer, rule, square, strike }
 
 with test_tabs
@@ -201,4 +201,49 @@ test "a broken remark that's out of sight can be brought into view" {
   tab.click("Show the remark")
   wait(1s)
   expect tab.bounding_box(css(".broken")).y < 680.0
+}
+
+// Whether all of a box is between the top and the bottom of the window.
+fn is_in_view(box: BoundingBox, height: Int) -> Bool {
+  0.0 <= box.y.round() and (box.y + box.height).round() <= F64(height)
+}
+
+// Whether the highlighted remark is in the window, inside the transcript, and clear of the chart.
+fn shows_remark(tab: BrowserTab, height: Int) -> Bool {
+  (desk, pages) = (tab.bounding_box(css(".desk")), tab.bounding_box(css(".pages")))
+  remark = tab.bounding_box(css(".cited p"))
+  is_in_view(remark, height)
+    and (desk.x + desk.width <= remark.x or desk.y + desk.height <= remark.y)
+    and pages.y <= remark.y
+    and remark.y + remark.height <= pages.y + pages.height
+}
+
+// Whether the hint's words, its button and the words of any remark that it rests on are in view.
+fn shows_hint(tab: BrowserTab, height: Int) -> Bool {
+  wait(1s)
+  tab.bounding_boxes(css(".coach :is(p, button)")).all(box => is_in_view(box, height))
+    and (tab.count(css(".cited")) == 0 or shows_remark(tab, height))
+}
+
+test "a hint is in view with its button and its remark, even in a short window" {
+  set_time_limit(120s)
+  (width, height) = each((375, 553), (375, 629), (667, 375), (1280, 585), (390, 800), (1366, 768))
+  tab = open_tab("/?show=midnight&tape=19")
+  tab.resize(width, height)
+  tab.click("Hint")
+  expect coach(tab).ends_with("number 6 in week 4.")
+  expect tab.texts(css(".cited")) == ["Candy Comet is number six for the second week running."]
+  expect shows_hint(tab, height)
+  if height >= 768 { expect is_in_view(tab.bounding_box(css(".chart")), height) }
+  tab.click("Reveal it")
+  expect tab.name_of(square(4, 6)) == "Week 4, number 6: Candy Comet"
+}
+
+test "a warning is in view in a short laptop window, with no scrolling" {
+  tab = open_tab("/?show=midnight&tape=19")
+  tab.resize(1280, 585)
+  fill_in(tab, ". . . . C")
+  expect coach(tab) == "Your chart goes against 1 remark."
+  expect tab.bounding_box(css(".studio")).y == 0.0
+  expect is_in_view(tab.bounding_box(css(".coach")), 585)
 }
