@@ -1,5 +1,7 @@
+import random
 import test_tabs { BoundingBox, BrowserTab, css, open_tab, wait }
 import ./player { coach, drawn, fill_in, first_answer, rule, square, strike }
+import ./tapes { Show }
 
 with test_tabs
 
@@ -246,4 +248,37 @@ test "a warning is in view in a short laptop window, with no scrolling" {
   expect coach(tab) == "Your chart goes against 1 remark."
   expect tab.bounding_box(css(".studio")).y == 0.0
   expect is_in_view(tab.bounding_box(css(".coach")), 585)
+}
+
+// The least width and height, each side of every change of layout, and a large window.
+const widths: List<Int> = [320, 480, 481, 896, 897, 1152, 1153, 1920]
+const heights: List<Int> = [375, 575, 576, 639, 640, 1080]
+
+test "every kind of hint is in view in any window, wherever the page was scrolled to" {
+  set_time_limit(120s)
+  seed = each(1, 2, 3)
+  var rng = random.new(seed)
+  tab = open_tab("/?show={Show.all[seed - 1].name}&tape=19")
+
+  // The first hints take off a wrong record and a wrong ruling.
+  fill_in(tab, "AB")
+  rule(tab, "AB", "out", 2)
+  rule(tab, "AB", "in", 3)
+  while tab.is_enabled("Hint") {
+    for _ in 0..2 {
+      width = if rng.below(4) > 0 { widths[rng.below(widths.size)] } else { 320 + rng.below(1100) }
+      height = if rng.below(4) > 0 {
+        heights[rng.below(heights.size)]
+      } else {
+        375 + rng.below(400)
+      }
+
+      tab.resize(width, height)
+      tab.scroll_by(css(".coach"), 0.0, F64(rng.below(3000) - 1500))
+      tab.press("?")
+      expect shows_hint(tab, height)
+    }
+
+    tab.click(css(".coach button"))
+  }
 }
