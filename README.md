@@ -34,6 +34,7 @@ Where SPEC.md is silent, the page decides:
 - A damaged save loses just what's damaged: a mark, a ruling or a tape that can't be read, a mark or a ruling that's outside its show, a record that clashes with an earlier one, or an In or Out that a later one replaces. A save that isn't a JSON object at all is set aside whole, and the player starts afresh. The page doesn't announce either.
 - Saves stay in local storage, where a browser that's killed can lose the last minute of moves.
 - The address needn't name the tape. One that names none opens the tape that was last played in any tab.
+- A window up to 896 wide has the transcript under the chart, which is pinned if the window is at least 640 high. A wider one has them side by side, and from 576 high it shows everything with no scrolling, the coach's warnings included.
 - Ticks and crosses don't reason from a song's never returning, since that's the player's deducing.
 
 ### Rulings
@@ -53,6 +54,7 @@ Where SPEC.md is silent, the page decides:
 - Any other hint is one step. Besides the player's records and rulings, and one song per position, it rests on one remark, or on the rule that a song never returns, or on neither.
 - A step that settles a square comes first, preferring one that needs no remark. A square is settled when one song is left for it, or when it's the last square left for a song that must be on the chart.
 - Otherwise the step offers rulings about the one song that it names, which are revealed in one move. None is already plain: made before, about a song that's placed that week, or shutting a song out of squares that records, strikes and Outs have already closed to it.
+- After Hint, its words, its button and the words of any remark that it rests on are in view together, in any window at least 320 wide and 375 high. A window that's too short to show the transcript's remark with the chart stays with the chart, and the coach quotes the remark.
 - A hint goes when a record or a ruling changes.
 - From an empty chart, hints alone finish every tape within three hints per square, each appearing within a second.
 

@@ -3,7 +3,7 @@
   grid-template: auto minmax(0, 1fr) / minmax(0, 1fr);
   gap: 0.9rem;
   height: 100dvh;
-  min-height: 40rem;
+  min-height: 36rem;
   max-width: 96rem;
   max-height: 64rem;
   margin: 0 auto;

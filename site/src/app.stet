@@ -13,7 +13,7 @@ view Page() {
   <div class="studio dark" on.keydown={keyboard.press_anywhere(event)}>
     <Masthead/>
     <main>
-      <section class="desk" aria-label="Your chart">
+      <section id="desk" class="desk" aria-label="Your chart">
         <Crate/>
         <Grid key={game.tape.seed()}/>
         <Toolbar/>

@@ -4,11 +4,12 @@ import ./game
 import ./hints { Hint, is_last_song }
 import ./lessons { lesson_from }
 import ./rulings { Ruling }
+import ./wording { heading_of, line_for }
 
 pub view Coach() {
   live hint = if game.notice is none { game.hint } else { none }
 
-  <div class="coach">
+  <div id="coach" class="coach">
     <p role="status">
       if @hint is some(hint) {
         <span class="hint">{explain(hint)}</span>
@@ -29,7 +30,22 @@ pub view Coach() {
         "Show the remark"
       </button>
     }
+    if @hint is not none and game.cited is some(index) { <Quote index={index}/> }
   </div>
+}
+
+view Quote(index: Size) {
+  clue = game.puzzle.clues.get(index) else return
+
+  <blockquote>
+    <b>"{heading_of(clue.remark.week())}: "</b>
+    for at, piece in line_for(clue.remark, index) key at {
+      match piece {
+        :words(words) => "{words}"
+        :title(song, punctuation) => "{game.title_of(song)}{punctuation}"
+      }
+    }
+  </blockquote>
 }
 
 fn explain(hint: Hint) -> Text {

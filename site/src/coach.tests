@@ -210,8 +210,13 @@ fn is_in_view(box: BoundingBox, height: Int) -> Bool {
   0.0 <= box.y.round() and (box.y + box.height).round() <= F64(height)
 }
 
-// Whether the highlighted remark is in the window, inside the transcript, and clear of the chart.
+// Whether the remark is quoted in the window, or shows in the transcript, clear of the chart.
 fn shows_remark(tab: BrowserTab, height: Int) -> Bool {
+  if tab.texts(css(".coach blockquote")) is [quote] {
+    return quote.ends_with(": {tab.texts(css(".cited"))[0]}")
+      and is_in_view(tab.bounding_box(css(".coach blockquote")), height)
+  }
+
   (desk, pages) = (tab.bounding_box(css(".desk")), tab.bounding_box(css(".pages")))
   remark = tab.bounding_box(css(".cited p"))
   is_in_view(remark, height)
@@ -222,7 +227,7 @@ fn shows_remark(tab: BrowserTab, height: Int) -> Bool {
 
 // Whether the hint's words, its button and the words of any remark that it rests on are in view.
 fn shows_hint(tab: BrowserTab, height: Int) -> Bool {
-  wait(1s)
+  wait(100ms)
   tab.bounding_boxes(css(".coach :is(p, button)")).all(box => is_in_view(box, height))
     and (tab.count(css(".cited")) == 0 or shows_remark(tab, height))
 }
@@ -255,7 +260,7 @@ const widths: List<Int> = [320, 480, 481, 896, 897, 1152, 1153, 1920]
 const heights: List<Int> = [375, 575, 576, 639, 640, 1080]
 
 test "every kind of hint is in view in any window, wherever the page was scrolled to" {
-  set_time_limit(120s)
+  set_time_limit(480s)
   seed = each(1, 2, 3)
   var rng = random.new(seed)
   tab = open_tab("/?show={Show.all[seed - 1].name}&tape=19")

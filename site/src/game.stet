@@ -44,6 +44,9 @@ pub live clashes = @board.rulings.filter(ruling => @board.clashes_with(@shape, r
 pub live is_solved = @board.shows(@puzzle.answer)
 pub live saluted = climbs_to_salute(@board, @puzzle.answer)
 
+// The index of the remark that the hint rests on.
+pub live cited = @puzzle.clues.find_where(clue => clue.remark == @hint?.cited())
+
 task change_tape {
   restart on @tape
 
@@ -167,10 +170,12 @@ pub fn ask_for_hint() {
   @hint = find_hint(@puzzle, @board)
   @revealed = []
   @notice = none
-  cited = @hint?.cited() else return
-  if @puzzle.clues.find_where(clue => clue.remark == cited) is some(index) {
-    Window.scroll_into_view("remark-{index}")
-  }
+  if @hint is none { return }
+
+  // In a window with no room for all of these, the later ones win, and the coach quotes the remark.
+  if @cited is some(index) { Window.scroll_into_view("remark-{index}") }
+  Window.scroll_into_view("desk")
+  Window.scroll_into_view("coach")
 }
 
 pub fn follow_hint() {

@@ -212,7 +212,7 @@ fn open_crowded(ins: [Int]) -> BrowserTab {
 test "a crowded chart has room for every letter, and the whole desk is in view" {
   set_time_limit(120s)
   tab = open_crowded(each([6, 6, 6, 6, 6, 6], [10, 9, 8, 7, 5, 0]))
-  (width, height) = each((1366, 768), (390, 800))
+  (width, height) = each((1366, 768), (1280, 585), (390, 800))
   tab.resize(width, height)
   expect tab.count(css(".ruling")) == 69 and tab.texts(css(".note")) == ["A"]
   expect not tab.overflows_horizontally(css("html"))

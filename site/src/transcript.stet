@@ -4,7 +4,7 @@ import ./chart { Song, Week, week_count }
 import ./clues { Verdict }
 import ./game
 import ./sign_off { SignOff }
-import ./wording { line_for, small_talk }
+import ./wording { heading_of, line_for, small_talk }
 
 pub view Transcript() {
   <section class="transcript light" aria-label="Transcript" key={game.tape.seed()}>
@@ -20,12 +20,12 @@ pub view Transcript() {
       if game.is_solved { <SignOff/> }
       for week in 0..week_count {
         <h3>
-          <span class="stamp">"Week {week + 1}"</span>
+          <span class="stamp">{heading_of(week)}</span>
           <small>{small_talk(game.tape.seed() * week_count + week)}</small>
         </h3>
         <Lines week={week}/>
       }
-      <h3><span class="stamp">"All summer"</span><small>"Time for one last look back."</small></h3>
+      <h3><span class="stamp">{heading_of(none)}</span><small>"Time for one last look back."</small></h3>
       <Lines week={none}/>
     </div>
     <footer>
@@ -54,7 +54,7 @@ view Line(index: Size) {
   <li
     id="remark-{index}"
     class="remark {verdict.name}"
-    class.cited={game.hint?.cited() == clue.remark}
+    class.cited={game.cited == index}
     class.named={game.held is some(song) and clue.remark.names(song)}
   >
     <span class="verdict" role="img" aria-label={meaning_of(verdict)}>

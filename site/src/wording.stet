@@ -1,5 +1,5 @@
 // Puts remarks into the host's words. However it's dressed up, a line says no more than its remark.
-import ./chart { Song, week_count }
+import ./chart { Song, Week, week_count }
 import ./remarks { Honor, News, Remark }
 
 // A title holds on to the punctuation after it, so that a line doesn't break between them.
@@ -21,6 +21,11 @@ pub fn line_for(remark: Remark, variety: Size) -> List<Piece> {
 
   pieces.push(:words(words))
   pieces
+}
+
+// What a week's remarks are listed under. Those about the whole summer have no week.
+pub fn heading_of(week: Week?) -> Text {
+  if week is some(index) { "Week {index + 1}" } else { "All summer" }
 }
 
 fn song_named_by(word: Str, remark: Remark) -> Song? {
