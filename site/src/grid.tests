@@ -237,3 +237,33 @@ test "a crowded chart has room for every letter, and the whole desk is in view" 
     }
   }
 }
+
+const dropped_off = "Hankies out. Foam Party Blues has just dropped off the chart."
+
+test "four Ins fill a Top 4 week, for ticks, tails and returns, and the page adds no Out" {
+  tab = open_tab("/")
+  fill_in(tab, ".... ...F")
+  rule(tab, "ABD", "in", 3)
+  expect tab.texts(css(".remark.open")).has(dropped_off)
+  rule(tab, "E", "in", 3)
+  expect tab.texts(css(".kept")).has(dropped_off) and tab.count(css(".ruled-out")) == 0
+  expect tab.attribute(css(".lines .tail"), "d") == "M150 350C200 350 192 350 192 400"
+  fill_in(tab, ".... .... .... ...F")
+  expect tab.attribute(css(".wrong"), "id") == "cell-4-4" and tab.count(css(".tail")) == 2
+  expect coach(tab)
+    == "Foam Party Blues is back in week 4, but a song that drops out never returns."
+  rule(tab, "E", "in", 3)
+  expect tab.texts(css(".remark.open")).has(dropped_off)
+  expect tab.count(css(".tail, .wrong, .trouble")) == 0
+}
+
+test "a song that's placed and In counts once, and a week with too many isn't full" {
+  tab = open_tab("/")
+  fill_in(tab, ".... ...F B.D.")
+  rule(tab, "AB", "in", 3)
+  expect tab.texts(css(".remark.open")).has(dropped_off)
+  rule(tab, "E", "in", 3)
+  expect tab.texts(css(".kept")).has(dropped_off)
+  rule(tab, "C", "in", 3)
+  expect tab.texts(css(".remark.open")).has(dropped_off) and tab.count(css(".wrong")) == 0
+}
