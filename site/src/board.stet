@@ -288,12 +288,20 @@ pub fn Board.clashes_with(self, shape: Shape, ruling: Ruling) -> Bool {
   @recorded_place(shape, ruling.song, ruling.week) is some(place) and not ruling.kind.allows(place)
 }
 
+fn Board.is_placed_or_in(self, song: Song, week: Week) -> Bool {
+  @position_of(song, week) is not none or @rulings.has(Ruling { song, week, kind: :ruled_in })
+}
+
 // A song is known to be off the chart where it's Out, or where the week is full without it.
 pub fn Board.known_place(self, shape: Shape, song: Song, week: Week) -> Place? {
   claim every position: Position { (result == position) == @puts(song, week, position) }
   claim (result == off_chart)
     == (@position_of(song, week) is none
-      and (@is_week_full(shape, week) or @rulings.has(Ruling { song, week, kind: :ruled_out })))
+      and (@is_week_full(shape, week)
+        or @rulings.has(Ruling { song, week, kind: :ruled_out })
+        or (not @is_placed_or_in(song, week)
+          and range_list(0, max_songs).count(other => @is_placed_or_in(other, week))
+            == shape.positions)))
 
   claim every chart: Chart {
     if chart.shape == shape and @admits(chart) and result is some(place) {

@@ -130,6 +130,36 @@ test "rulings that the records go against change no tick, cross, tail or return"
   expect ruled.comebacks(shape) == board.comebacks(shape)
 }
 
+test "a week with just enough songs placed or In counts as if the rest were Out, and no other does" (
+  tape: Tape,
+  seed: u32,
+) {
+  set_time_limit(120s)
+  puzzle = make_puzzle(tape)
+  shape = puzzle.shape()
+  var rng = random.new(seed), board = Board(), outs = List<Ruling>()
+  for week in 0..week_count {
+    // Each week has one song too few, just enough or one too many. Some are both placed and In.
+    count = shape.positions - 1 + rng.below(3)
+    for row, song in rng.sample(List.filled_by(shape.songs, song => song), shape.songs) {
+      if row < count {
+        is_placed = row < shape.positions and rng.below(2) == 0
+        if is_placed { board.place(mark(song, week, row + 1)) }
+        if not is_placed or rng.below(2) == 0 { board.make(ruled_in(song, week)) }
+      } else if count == shape.positions {
+        outs.push(ruled_out(song, week))
+      }
+    }
+  }
+
+  var ruled = copy board
+  for out in outs { ruled.make(out) }
+  expect board.verdicts(shape, puzzle.clues)
+    == puzzle.clues.map(clue => clue.verdict(ruled.options(shape)))
+  expect moves_on(board, shape) == moves_on(ruled, shape)
+  expect board.comebacks(shape) == ruled.comebacks(shape)
+}
+
 test "a board shows a chart only when it's full and right" {
   expect board_from("AB AB AB BC CB CD").shows(small_chart())
   expect not board_from("AB AB AB BC CB C.").shows(small_chart())
