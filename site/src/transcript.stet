@@ -25,7 +25,9 @@ pub view Transcript() {
         </h3>
         <Lines week={week}/>
       }
-      <h3><span class="stamp">{heading_of(none)}</span><small>"Time for one last look back."</small></h3>
+      <h3>
+        <span class="stamp">{heading_of(none)}</span><small>"Time for one last look back."</small>
+      </h3>
       <Lines week={none}/>
     </div>
     <footer>
