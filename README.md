@@ -43,9 +43,10 @@ Where SPEC.md is silent, the page decides:
 - Each is a move for Undo, Redo, Start over and saving, and the page makes none unasked. Erase clears a square's record, or else its notes and strikes, and it empties a tray.
 - A record covers the other songs' strikes in its square, and they can't be changed until it's lifted.
 - Notes are guesses, and count for nothing. Rulings count as records do, for ticks, crosses, tails and returns.
+- A week is **full** when every square has a record, or when the songs that are placed or In, each counted once, exactly equal its positions. That counts for ticks, crosses, tails and returns, and the page adds no Out. Too many Ins don't fill a week, and bring no warning. Clashes and hints don't count a week's Ins.
 - A song that's placed or In on both sides of a week where it's Out, or that's full without it, has returned. The later record or In is red.
 - A note is hidden while a strike or an Out excludes it, and can't be pencilled.
-- Records may go against a ruling: in a struck square, in an Out week, or by filling a week without an In song. The ruling is then red, the coach names its song and week, and it counts for nothing while the clash lasts. Of several clashes, the coach names one in the earliest week, after any return.
+- Records may go against a ruling: in a struck square, in an Out week, or by filling every square of a week without an In song. The ruling is then red, the coach names its song and week, and it counts for nothing while the clash lasts. Of several clashes, the coach names one in the earliest week, after any return.
 - Winning depends on records alone, and a restored chart shows no rulings.
 
 ### Hints
@@ -83,7 +84,7 @@ Where SPEC.md is silent, the page decides:
 - **The player's chart** never has two songs in a square, one song twice in a week, or a song both In and Out. Placing, erasing and pencilling change only the marks that they should, and no ruling changes a record or a note. That a new ruling removes no other, except its opposite In or Out, is only tested.
 - **Notes.** A note shows just while its square is empty, its song has no position that week, and no strike or Out excludes it.
 - **Clashes.** Records go against a ruling in just the three ways above, and never against one that could be right along with them.
-- **Ticks.** However the player's chart is finished, a ticked remark is true and a crossed one is false, even if a song returns. It's only tested that remarks do get their ticks and crosses, that a full chart settles them all, and that a clashing ruling changes none.
+- **Ticks.** However the player's chart is finished, a ticked remark is true and a crossed one is false, even if a song returns. It's only tested that remarks do get their ticks and crosses, as in a week that Ins fill, that a full chart settles them all, and that a clashing ruling changes none.
 - **Lines** join two squares in neighboring weeks just when a song has a record in each. A record has a tail, for entering or dropping out, toward a neighboring week where its song is Out, or that's full without it. Every tail is right however the chart is finished.
 - **A song that returns** is found just when the rule above says so. None is blamed if the chart could still be finished with no return.
 - **Winning.** A chart wins only if every square is right, and one that keeps the rules and fits every remark always wins, whatever its rulings.

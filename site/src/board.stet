@@ -1,7 +1,8 @@
 // The player's own copy of the chart, with its records, its rulings and its pencil notes.
 import json { Json }
 import ./chart {
-  Chart, Place, Position, Shape, Song, Week, max_positions, max_songs, off_chart, week_count,
+  Chart, Place, Position, Shape, Song, Week, max_positions, max_songs, off_chart,
+  one_song_per_position, week_count,
 }
 import ./clues { Clue, Verdict }
 import ./options { Options, Spot }
@@ -292,16 +293,71 @@ fn Board.is_placed_or_in(self, song: Song, week: Week) -> Bool {
   @position_of(song, week) is not none or @rulings.has(Ruling { song, week, kind: :ruled_in })
 }
 
-// A song is known to be off the chart where it's Out, or where the week is full without it.
+fn Board.count_placed_or_in(self, week: Week) -> Int {
+  claim result == range_list(0, max_songs).count(song => @is_placed_or_in(song, week))
+
+  var count = 0
+  for song in 0..max_songs {
+    if @is_placed_or_in(song, week) { count += 1 }
+  }
+
+  count
+}
+
+// Whether the other songs that are placed or In exactly fill the week. With too many, there's no
+// telling which In is wrong.
+fn Board.is_crowded_out(self, shape: Shape, song: Song, week: Week) -> Bool {
+  claim every chart: Chart {
+    if chart.shape == shape and @admits(chart) and result { not chart.lists(song, week) }
+  }
+
+  prove every chart: Chart {
+    if chart.shape == shape
+        and @admits(chart)
+        and chart.lists(song, week)
+        and not @is_placed_or_in(song, week) {
+      @count_placed_or_in(week) < shape.positions
+    }
+  } by {
+    leaves_room(self, chart, song, week)
+  }
+
+  not @is_placed_or_in(song, week) and @count_placed_or_in(week) == shape.positions
+}
+
+// If a song is on the chart, the others that are placed or In are too few to fill its week.
+proof fn leaves_room(board: Board, chart: Chart, song: Song, week: Week) {
+  require board.admits(chart) and chart.lists(song, week) and not board.is_placed_or_in(song, week)
+
+  claim board.count_placed_or_in(week) < chart.shape.positions
+
+  songs = range_list(0, max_songs)
+  top = chart.shape.positions
+  prove not board.is_week_full(chart.shape, week)
+  prove every other in songs {
+    if board.is_placed_or_in(other, week) { chart.place(other, week) <= top }
+  }
+
+  count_differs_at(
+    songs,
+    song,
+    other => other == song or board.is_placed_or_in(other, week),
+    other => board.is_placed_or_in(other, week),
+  )
+  prove songs.count(other => other == song or board.is_placed_or_in(other, week))
+    <= songs.count(other => chart.place(other, week) <= top)
+  one_song_per_position(chart, week, top)
+}
+
+// A song is known to be off the chart where it's Out, or where the week is full without it, whether
+// of records alone or of records and Ins.
 pub fn Board.known_place(self, shape: Shape, song: Song, week: Week) -> Place? {
   claim every position: Position { (result == position) == @puts(song, week, position) }
   claim (result == off_chart)
     == (@position_of(song, week) is none
       and (@is_week_full(shape, week)
         or @rulings.has(Ruling { song, week, kind: :ruled_out })
-        or (not @is_placed_or_in(song, week)
-          and range_list(0, max_songs).count(other => @is_placed_or_in(other, week))
-            == shape.positions)))
+        or (not @is_placed_or_in(song, week) and @count_placed_or_in(week) == shape.positions)))
 
   claim every chart: Chart {
     if chart.shape == shape and @admits(chart) and result is some(place) {
@@ -310,7 +366,8 @@ pub fn Board.known_place(self, shape: Shape, song: Song, week: Week) -> Place? {
   }
 
   if @recorded_place(shape, song, week) is some(place) { return place }
-  if @rulings.has(Ruling { song, week, kind: :ruled_out }) { off_chart } else { none }
+  is_out = @rulings.has(Ruling { song, week, kind: :ruled_out })
+  if is_out or @is_crowded_out(shape, song, week) { off_chart } else { none }
 }
 
 // Whether the song is placed that week, or is In and has room to be.
@@ -420,7 +477,22 @@ pub fn Board.verdicts(self, shape: Shape, clues: [Clue]) -> List<Verdict> {
     }
   }
 
-  options = @options(shape)
+  // Hints start from the same options, but don't count a week's Ins.
+  var options = @options(shape)
+  for song in 0..shape.songs {
+    invariant every chart: Chart {
+      if chart.shape == shape and @admits(chart) { options.admits(chart) }
+    }
+
+    for week in 0..week_count {
+      invariant every chart: Chart {
+        if chart.shape == shape and @admits(chart) { options.admits(chart) }
+      }
+
+      if @is_crowded_out(shape, song, week) { options.settle(Spot { song, week }, off_chart) }
+    }
+  }
+
   clues.map(clue => clue.verdict(options))
 }
 

@@ -95,6 +95,23 @@ pub fn Chart.song_at(self, week: Week, position: Position) -> Song {
   panic("a chart fills every position")
 }
 
+// The top so many positions have no more songs than that.
+pub proof fn one_song_per_position(chart: Chart, week: Week, top: Int) {
+  require 0 <= top <= chart.shape.positions
+
+  claim range_list(0, max_songs).count(song => chart.place(song, week) <= top) <= top
+
+  if top > 0 {
+    one_song_per_position(chart, week, top - 1)
+    count_differs_at(
+      range_list(0, max_songs),
+      chart.song_at(week, top),
+      song => chart.place(song, week) <= top,
+      song => chart.place(song, week) <= top - 1,
+    )
+  }
+}
+
 fn fits_shape(shape: Shape, runs: Runs) -> Bool {
   claim result == stays_within(shape, runs)
 
