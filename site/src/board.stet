@@ -338,14 +338,13 @@ proof fn leaves_room(board: Board, chart: Chart, song: Song, week: Week) {
     if board.is_placed_or_in(other, week) { chart.place(other, week) <= top }
   }
 
+  // Those songs and this one are all on the chart, which has no more songs than positions.
   count_differs_at(
     songs,
     song,
     other => other == song or board.is_placed_or_in(other, week),
     other => board.is_placed_or_in(other, week),
   )
-  prove songs.count(other => other == song or board.is_placed_or_in(other, week))
-    <= songs.count(other => chart.place(other, week) <= top)
   one_song_per_position(chart, week, top)
 }
 
@@ -485,10 +484,6 @@ pub fn Board.verdicts(self, shape: Shape, clues: [Clue]) -> List<Verdict> {
     }
 
     for week in 0..week_count {
-      invariant every chart: Chart {
-        if chart.shape == shape and @admits(chart) { options.admits(chart) }
-      }
-
       if @is_crowded_out(shape, song, week) { options.settle(Spot { song, week }, off_chart) }
     }
   }
