@@ -203,3 +203,37 @@ test "agreeing to start over doesn't clear a tape that Back has gone to meanwhil
   if tab.is_visible("Clear the chart") { tab.click("Clear the chart") }
   expect drawn(tab).starts_with("A...")
 }
+
+test "a draft whose number can't be read is dropped, and doesn't take the place of tape 1's" {
+  tab = open_tab("/?show=midnight&tape=12")
+  fill_in(tab, ". . . .A")
+  tab.visit("/?show=midnight&tape=1")
+  fill_in(tab, "IA")
+  save = tab.stored(:local, "shelf") else panic("the moves were saved")
+  tab.store(:local, "shelf", save.replace(`"number":12`, `"numbet":12`))
+  tab.reload()
+  expect drawn(tab) == "IA.... ...... ...... ...... ...... ......"
+  fill_in(tab, ". B")
+  tab.reload()
+  expect drawn(tab) == "IA.... B..... ...... ...... ...... ......"
+  tab.visit("/?show=midnight&tape=12")
+  expect tab.count(css(".placed")) == 0
+}
+
+test "a restored tape whose show or number can't be read gives away no tape's answer" {
+  tab = open_tab("/")
+  tab.store(
+    :local,
+    "shelf",
+    `{"restored":[{"show":"midnight","numbet":12},{"shov":"midnight","number":12},`
+      + `{"show":"drivetime","number":4}]}`,
+  )
+
+  for (show, number) in [("midnight", 1), ("midnight", 12), ("breakfast", 1), ("breakfast", 12)] {
+    tab.visit("/?show={show}&tape={number}")
+    expect tab.count(css(".placed")) == 0
+  }
+
+  tab.visit("/?show=drivetime&tape=4")
+  expect coach(tab) == "The chart is restored!"
+}
