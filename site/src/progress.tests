@@ -61,6 +61,47 @@ test "a save loses just the entries that are damaged" (damages: [Damage?; 6]) {
   for entry in Entry.all { expect is_shown(tab, entry) == (damages[Int(entry)] is none) }
 }
 
+// A save that has `name` before an intact tape, in each of the three places where tapes are named.
+fn save_naming(name: Str, other: Tape) -> Text {
+  drafts = json.fill(`[{"tape":"NAME","board":{}},{"tape":?,"board":?}]`, other, board_from("AB"))
+  tapes = `"NAME",` + json.encode(other)
+  (`{"recent":[` + tapes + `],"drafts":` + drafts + `,"restored":[` + tapes + `]}`).replace(
+    `"NAME"`,
+    name,
+  )
+}
+
+test "a saved tape with any letter of its name spoiled or missing is dropped, and no other changes" (
+  tape: Tape,
+  other: Tape,
+) {
+  rest = Shelf {
+    recent: [other],
+    drafts: [Draft { tape: other, board: board_from("AB") }],
+    restored: [other],
+  }
+
+  name = json.encode(tape)
+  expect Shelf.read(save_naming(name, other))?.restored == [tape, other]
+
+  var spoiled: List<Text> = [
+    `{}`,
+    json.fill(`{"show":?}`, tape.show),
+    json.fill(`{"number":?}`, tape.number),
+    json.fill(`{"show":?,"number":null}`, tape.show),
+    json.fill(`{"show":null,"number":?}`, tape.number),
+  ]
+
+  for at, letter in name.bytes {
+    if letter is not 'a'..='z' { continue }
+    for slip in ["", "x", "{Char(letter)}".upper_ascii()] {
+      spoiled.push(name[..at] + slip + name[at + 1..])
+    }
+  }
+
+  for damaged_name in spoiled { expect Shelf.read(save_naming(damaged_name, other)) == rest }
+}
+
 test "a list or a draft of the wrong shape loses nothing else" {
   spoiled = each(
     `"recent":7`,
