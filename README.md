@@ -31,7 +31,7 @@ Where SPEC.md is silent, the page decides:
 - The host avoids remarks that are true but could mislead. A biggest climber always has a runner-up, a streak is the song's first spell at that position, and a song that's "never above" its rival never charted without it.
 - The player's own chart may bring a song back, since that's a mistake to learn from. It's marked in red, and can't win.
 - Undo goes back to when the tab came to this tape, or to when another tab last changed this tape's chart.
-- A damaged save loses just what's damaged: a mark, a ruling or a tape that can't be read, a mark or a ruling that's outside its show, a record that clashes with an earlier one, or an In or Out that a later one replaces. A save that isn't a JSON object at all is set aside whole, and the player starts afresh. The page doesn't announce either.
+- A damaged save loses just what's damaged: a mark, a ruling or a tape that can't be read, a mark or a ruling that's outside its show, a record that clashes with an earlier one, or an In or Out that a later one replaces. A tape whose show or number can't be read is dropped, and no other tape changes. Damage that leaves another valid tape's name, such as 12 turned into 13, can't be noticed, and the work is then taken for that tape's. A save that isn't a JSON object at all is set aside whole, and the player starts afresh. The page doesn't announce either.
 - Saves stay in local storage, where a browser that's killed can lose the last minute of moves.
 - The address needn't name the tape. One that names none opens the tape that was last played in any tab.
 - A window up to 896 wide has the transcript under the chart, which is pinned if the window is at least 640 high. A wider one has them side by side, and from 576 high it shows everything with no scrolling, the coach's warnings included.
@@ -73,6 +73,7 @@ Where SPEC.md is silent, the page decides:
 - A ticked remark is true, and a crossed one false, on every chart that keeps the rules and fits the player's records and unclashing rulings.
 - No ruling moves a record, or stops a right chart from winning.
 - A climb that the host tells of happened on this tape's chart, and is marked there. Nothing about it shows before the chart is restored.
+- A tape that can't be read never passes for another.
 - Every tape keeps its songs, chart and remarks, and old saves still open.
 
 ## What's proved
@@ -92,7 +93,7 @@ Where SPEC.md is silent, the page decides:
 - **Other hints** offer a song for an empty square, with no record displaced, or rulings about one song. What's offered is right. It follows from the player's records and rulings, one song per position, and at most one thing that the hint cites: a remark on the tape, or the rule that a song never returns. It's only tested that there's always a hint, that steps come in the order above, and that their rulings are new.
 - **The sign-off** lists each song once, with the points that it earned on the chart, from most to fewest. A song is the biggest hit just when it earned more than every other.
 - **The biggest climb.** The game picks out the chart's biggest climb, or all that tie, each once. None is a new entry, and none is picked until every square is right. It's only tested that the host and the outline then give those climbs, with the right songs, weeks and number of places.
-- **Saves.** A loaded chart has only its tape's songs and squares, and a tape that isn't in the save opens empty. An unfinished chart comes back as it was, and a finished one comes back finished, with no rulings. Saving one tape changes no other, and only a finished chart marks a tape as restored. Writing the save to the browser and reading it back are only tested. So is rescuing a damaged one, where one tape can be mistaken for another (see REVIEWS.md).
+- **Saves.** A loaded chart has only its tape's songs and squares, and a tape that isn't in the save opens empty. An unfinished chart comes back as it was, and a finished one comes back finished, with no rulings. Saving one tape changes no other, and only a finished chart marks a tape as restored. Writing the save to the browser and reading it back are only tested. So is rescuing a damaged one, and dropping a tape whose name can't be read.
 
 The proofs have two limits in common:
 
@@ -102,7 +103,7 @@ The proofs have two limits in common:
 ## What's checked as it runs
 
 - Each tape's chart and remarks are checked on every call that makes it, and the page panics if they break the rules or leave two answers. The first two proofs rest on that check, so they don't say that making a tape succeeds. That's tested for every tape.
-- A save is checked as it's read, for numbers that no show has, for records that clash, and for a song that's both In and Out.
+- A save is checked as it's read, for a tape with no show or number, for numbers that no show has, for records that clash, and for a song that's both In and Out.
 
 ## What's only tested
 

@@ -204,7 +204,7 @@ fn open_crowded(ins: [Int]) -> BrowserTab {
   }
 
   tab = open_tab("/?show=midnight&tape=1")
-  draft = `{"tape":{"show":"midnight"},"board":` + json.encode(board) + `}`
+  draft = `{"tape":{"show":"midnight","number":1},"board":` + json.encode(board) + `}`
   tab.store(:local, "shelf", `{"drafts":[` + draft + `]}`)
   tab
 }

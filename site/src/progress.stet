@@ -3,7 +3,7 @@ import json { Json }
 import ./board { Board, Mark }
 import ./chart { Chart }
 import ./rulings { Ruling }
-import ./tapes { Show, Tape }
+import ./tapes { Show, Tape, TapeNumber }
 
 data Draft { tape: Tape, board: Board }
 Draft is Json
@@ -22,18 +22,28 @@ pub fn Shelf.new() -> Shelf { Shelf {} }
 
 // Leaves out just the entries that are damaged. Returns none if the text isn't a JSON object.
 pub fn Shelf.read(text: Str) -> Shelf? {
-  if json.try_decode<Shelf>(text) is some(intact) { return intact }
+  // Decoding fills in whatever is missing, so a save is intact only if it's written back the same.
+  if json.try_decode<Shelf>(text) is some(shelf) and json.encode(shelf) == text { return shelf }
 
   save = try json.parse_object(text)
   Shelf {
-    recent: readable<Tape>(save.at("recent")),
+    recent: items_of(save.at("recent")).filter_map(name => tape_named(name)),
     drafts: items_of(save.at("drafts")).filter_map(draft => salvage_draft(draft)),
-    restored: readable<Tape>(save.at("restored")),
+    restored: items_of(save.at("restored")).filter_map(name => tape_named(name)),
+  }
+}
+
+// Decoding a Tape would give a missing show or number its default, and so name another tape. The
+// defaults can't be taken off, since saved/ has recorded them.
+fn tape_named(name: json.Node) -> Tape? {
+  Tape {
+    show: try json.try_decode<Show>(name.at("show").json()),
+    number: try json.try_decode<TapeNumber>(name.at("number").json()),
   }
 }
 
 fn salvage_draft(draft: json.Node) -> Draft? {
-  tape = try json.try_decode<Tape>(draft.at("tape").json())
+  tape = try tape_named(draft.at("tape"))
   var board = Board()
   for record in readable<Mark>(draft.at("board").at("records")) {
     if record.is_within(tape.show.shape()) and board.has_room_for(record) { board.place(record) }

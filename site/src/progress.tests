@@ -1,13 +1,13 @@
 import test_tabs { BrowserTab, css, open_tab }
 import ./player { drawn, fill_in }
-import ./samples { a, b, board_from, ruled_in, ruled_out, small_chart, strike }
+import ./samples { a, b, board_from, mark, ruled_in, ruled_out, small_chart, strike }
 
 with test_tabs
 
 // The parts of a save that a player could lose. Each has a 1 in it, for a Damage to spoil.
 table Entry     | saved_as: Str {
   recent_tape   | `{"show":"drivetime","number":17}`
-  other_draft   | `{"tape":{"number":1},"board":{"notes":[{"cell":{"week":0,"position":2},"song":0}]}}`
+  other_draft   | `{"tape":{"show":"breakfast","number":1},"board":{"notes":[{"cell":{"week":0,"position":2},"song":0}]}}`
   first_record  | `{"cell":{"week":0,"position":1},"song":3}`
   second_record | `{"cell":{"week":0,"position":2},"song":1}`
   pencil_note   | `{"cell":{"week":1,"position":3},"song":2}`
@@ -15,7 +15,7 @@ table Entry     | saved_as: Str {
 }
 
 const whole_save: Text = `{"recent":[recent_tape],"restored":[restored_tape],"drafts":[other_draft,`
-  + `{"tape":{"number":2},"board":{"records":[first_record,second_record],"notes":[pencil_note]}}]}`
+  + `{"tape":{"show":"breakfast","number":2},"board":{"records":[first_record,second_record],"notes":[pencil_note]}}]}`
 
 type Damage = too_large | negative | fraction | null | quoted | nested
 
@@ -107,16 +107,21 @@ test "a list or a draft of the wrong shape loses nothing else" {
     `"recent":7`,
     `"drafts":{}`,
     `"drafts":[{"board":{}}]`,
-    `"drafts":[{"tape":{},"board":7}]`,
-    `"drafts":[{"tape":{"show":"teatime"},"board":{}}]`,
+    `"drafts":[{"tape":{"show":"breakfast","number":1},"board":7}]`,
+    `"drafts":[{"tape":{"show":"teatime","number":1},"board":{}}]`,
   )
 
-  expect Shelf.read(`{"restored":[{"number":5}],` + spoiled + `}`)?.restored_in(:breakfast) == 1
+  expect Shelf.read(`{"restored":[{"show":"breakfast","number":5}],` + spoiled + `}`)
+      ?.restored_in(:breakfast)
+    == 1
 }
 
 test "a copy of a damaged save is kept when the next move replaces it" {
   (save, copy_key) = each(
-    (`{"restored":[{"number":5},{"show":"teatime"}]}`, "shelf.replaced"),
+    (
+      `{"restored":[{"show":"breakfast","number":5},{"show":"teatime","number":1}]}`,
+      "shelf.replaced",
+    ),
     (`{"restored":[{"numb`, "shelf.unread"),
   )
 
@@ -128,10 +133,21 @@ test "a copy of a damaged save is kept when the next move replaces it" {
 
 // The board that's loaded for the small chart, from a save that has this draft.
 fn loaded(board: Str) -> Board? {
-  (try Shelf.read(`{"drafts":[{"tape":{},"board":` + board + `}]}`)).board_for(
-    Tape {},
-    small_chart(),
-  )
+  (try Shelf.read(
+    `{"drafts":[{"tape":{"show":"breakfast","number":1},"board":` + board + `}]}`
+  )).board_for(Tape {}, small_chart())
+}
+
+test "an undamaged save is read the same, whether whole or an entry at a time" (tapes: List<Tape>) {
+  var shelf = Shelf()
+  for index, tape in tapes {
+    weeks = if index % 2 == 0 { "A. .B" } else { "AB AB AB BC CB CD" }
+    var board = board_from(weeks, [ruled_in(b, 0), strike(a, 1, 1)])
+    board.toggle_note(mark(a, 2, 1))
+    shelf.keep(tape, board, small_chart())
+  }
+
+  expect Shelf.read(json.encode(shelf)) == shelf and Shelf.read(json.encode(shelf) + " ") == shelf
 }
 
 test "a save from before there were rulings still opens" {

@@ -106,7 +106,7 @@ test "a damaged save gives an empty chart that can be played" {
   tab.store(
     :local,
     "shelf",
-    `{"drafts":[{"tape":{},"board":{"records":[{"cell":{"week":9,"position":1},"song":0}]}}]}`,
+    `{"drafts":[{"tape":{"show":"breakfast","number":1},"board":{"records":[{"cell":{"week":9,"position":1},"song":0}]}}]}`,
   )
   tab.reload()
   fill_in(tab, ".B..")
@@ -115,8 +115,11 @@ test "a damaged save gives an empty chart that can be played" {
 
 // Opens Breakfast tape 1 from a save that has these marks, and a record on tape 2 as well.
 fn open_saved(records: List<Mark>, notes: List<Mark>) -> BrowserTab {
-  text = `{"drafts":[{"tape":{},"board":{"records":RECORDS,"notes":NOTES}},`
-    + `{"tape":{"number":2},"board":{"records":[{"cell":{"week":0,"position":1},"song":2}]}}]}`
+  text = `{"recent":[],"drafts":[{"tape":{"show":"breakfast","number":1},`
+    + `"board":{"records":RECORDS,"notes":NOTES,"rulings":[]}},`
+    + `{"tape":{"show":"breakfast","number":2},`
+    + `"board":{"records":[{"cell":{"week":0,"position":1},"song":2}],"notes":[],"rulings":[]}}],`
+    + `"restored":[]}`
   tab = open_tab("/")
   tab.store(
     :local,
@@ -143,9 +146,9 @@ test "a record that can't be read costs no other tape its work" {
   tab.store(
     :local,
     "shelf",
-    `{"restored":[{"number":5}],"drafts":[`
-      + `{"tape":{},"board":{"records":[{"cell":{"week":0,"position":1},"song":3}]}},`
-      + `{"tape":{"number":2},"board":{"records":[{"cell":{"week":9,"position":1},"song":0}]}}]}`,
+    `{"restored":[{"show":"breakfast","number":5}],"drafts":[`
+      + `{"tape":{"show":"breakfast","number":1},"board":{"records":[{"cell":{"week":0,"position":1},"song":3}]}},`
+      + `{"tape":{"show":"breakfast","number":2},"board":{"records":[{"cell":{"week":9,"position":1},"song":0}]}}]}`,
   )
   tab.reload()
   expect drawn(tab).starts_with("D...") and tab.is_visible("easy · 1 done")
@@ -176,7 +179,11 @@ test "a mark that's saved twice counts once" {
 
 test "a tape that's saved twice as restored counts once" {
   tab = open_tab("/")
-  tab.store(:local, "shelf", `{"restored":[{"number":2},{"number":2}]}`)
+  tab.store(
+    :local,
+    "shelf",
+    `{"restored":[{"show":"breakfast","number":2},{"show":"breakfast","number":2}]}`,
+  )
   expect tab.texts(css(".dial small")) == ["easy · 1 done", "medium", "hard"]
 }
 
