@@ -1,0 +1,66 @@
+#!/usr/bin/env node
+// Checks that the page's marks show in a high-contrast theme, which a page test can't turn on. A
+// mark shows if taking its class off changes the picture.
+import { withTab } from "./support/chromium.mjs"
+
+const sleeve = letter => `.crate .song-${"ABCDEF".indexOf(letter)}`
+const [place, strike] = [1, 3].map(index => `.segmented button:nth-child(${index})`)
+const hint = ".toolbar .hint"
+
+function check(isRight, fault) {
+  if (isRight) return
+  console.log(fault)
+  process.exitCode = 1
+}
+
+// The theme is "light" or "dark" for forced colors, or else "usual".
+function setTheme(tab, theme) {
+  const features = [
+    { name: "forced-colors", value: theme == "usual" ? "none" : "active" },
+    { name: "prefers-color-scheme", value: theme == "dark" ? "dark" : "light" },
+    { name: "prefers-reduced-motion", value: "reduce" },
+  ]
+
+  return tab.send("Emulation.setEmulatedMedia", { features })
+}
+
+async function shows(tab, selector, name) {
+  const clip = await tab.run(selector => {
+    window.marked = document.querySelector(selector)
+    marked.scrollIntoView({ block: "nearest" })
+    const { x, y, width, height } = marked.getBoundingClientRect()
+    return { x: x - 4, y: y - 4, width: width + 8, height: height + 8, scale: 1 }
+  }, selector)
+
+  const pictures = []
+  for (let turn = 0; turn < 2; turn++) {
+    pictures.push((await tab.send("Page.captureScreenshot", { clip })).data)
+    await tab.run(name => marked.classList.toggle(name), name)
+  }
+
+  return pictures[0] != pictures[1]
+}
+
+async function checkExamples(tab, theme) {
+  async function expectMark(selector, name) {
+    const isShown = await shows(tab, `${selector}.${name}`, name)
+    check(isShown, `In the ${theme} theme, ${selector} doesn't look ${name}.`)
+  }
+
+  await setTheme(tab, theme)
+  await tab.visit("?show=breakfast&tape=1")
+  await tab.click(hint)
+  await expectMark("#cell-2-1", "hinted")
+  await expectMark(".remark", "cited")
+  await tab.click(strike, sleeve("D"), "#cell-1-1")
+  await expectMark("#cell-1-1 .ruling", "struck")
+  await tab.click(place, sleeve("F"), "#cell-2-4", "#out-2", sleeve("C"), "#out-2")
+  await expectMark("#out-2 .song-5", "wrong")
+  check(await tab.run(() => document.querySelector("#out-2 .song-2:not(.wrong)") != null), "C clashes.")
+}
+
+await withTab(process.env.SITE, async tab => {
+  const size = { width: 1366, height: 768, deviceScaleFactor: 1, mobile: false }
+  await tab.send("Emulation.setDeviceMetricsOverride", size)
+  for (const theme of ["light", "dark"]) await checkExamples(tab, theme)
+})
