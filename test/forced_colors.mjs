@@ -4,7 +4,7 @@
 import { withTab } from "./support/chromium.mjs"
 
 const sleeve = letter => `.crate .song-${"ABCDEF".indexOf(letter)}`
-const [place, strike] = [1, 3].map(index => `.segmented button:nth-child(${index})`)
+const [place, pencil, strike] = [1, 2, 3].map(index => `.segmented button:nth-child(${index})`)
 const hint = ".toolbar .hint"
 
 function check(isRight, fault) {
@@ -56,11 +56,63 @@ async function checkExamples(tab, theme) {
   await expectMark("#cell-1-1 .ruling", "struck")
   await tab.click(place, sleeve("F"), "#cell-2-4", "#out-2", sleeve("C"), "#out-2")
   await expectMark("#out-2 .song-5", "wrong")
-  check(await tab.run(() => document.querySelector("#out-2 .song-2:not(.wrong)") != null), "C clashes.")
+  const clashes = await tab.run(() => document.querySelectorAll(".ruling.wrong").length)
+  check(clashes == 1, "C's Out is marked as clashing too.")
+}
+
+// Each element's classes, but for its song's color, as selectors that end in the class to try.
+function classesOn(tab) {
+  return tab.run(() => [...document.querySelectorAll("main *")].flatMap(element => {
+    const names = [...element.classList].filter(name => !name.startsWith("song-")).sort()
+    const others = name => names.filter(other => other != name)
+    return names.map(name => [element.localName, ...others(name), name].join("."))
+  }))
+}
+
+// These tell the player nothing more. A remark that names the record in hand has that title lit up,
+// and a primary button has its words.
+const repeats = ["named", "primary"]
+
+// Plays a tape with every kind of mistake, and then by hints. Whatever class comes up on the way,
+// if it shows in the usual colors, it has to show in forced ones.
+async function checkEveryMark(tab) {
+  await tab.visit("?show=breakfast&tape=1")
+  const tried = new Set(await classesOn(tab))
+
+  async function play(...steps) {
+    await tab.click(...steps)
+    for (const selector of await classesOn(tab)) {
+      const name = selector.split(".").pop()
+      if (tried.has(selector) || repeats.includes(name)) continue
+      tried.add(selector)
+      await setTheme(tab, "usual")
+      if (!await shows(tab, `main ${selector}`, name)) continue
+      for (const theme of ["light", "dark"]) {
+        await setTheme(tab, theme)
+        const isShown = await shows(tab, `main ${selector}`, name)
+        check(isShown, `In the ${theme} theme, ${selector} doesn't look ${name}.`)
+      }
+    }
+  }
+
+  await play(pencil, sleeve("D"), "#cell-1-3", strike, "#cell-3-3", "#in-1", "#out-6")
+  await play(hint)
+  await play(place, "#cell-3-3", "#cell-6-2")
+  await play(hint)
+  await play(sleeve("F"), "#cell-2-4", "#out-3", "#cell-4-1", "#in-5")
+  while (await tab.run(hint => !document.querySelector(hint).disabled, hint)) {
+    await play(hint)
+    await play(".coach button")
+  }
+
+  for (const name of ["struck", "hinted", "cited", "revealed", "wrong", "broken", "trouble"]) {
+    check([...tried].some(selector => selector.endsWith(`.${name}`)), `Nothing was ${name}.`)
+  }
 }
 
 await withTab(process.env.SITE, async tab => {
   const size = { width: 1366, height: 768, deviceScaleFactor: 1, mobile: false }
   await tab.send("Emulation.setDeviceMetricsOverride", size)
   for (const theme of ["light", "dark"]) await checkExamples(tab, theme)
+  await checkEveryMark(tab)
 })
