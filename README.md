@@ -10,7 +10,7 @@ The page is written in Stet, whose pages are experimental. It has only been trie
 
     stet run --watch                 # serves it at http://127.0.0.1:8080
     stet test                        # some of the page tests need Chromium
-    stet test --scripts              # also makes and plays every tape
+    stet test --scripts              # also plays every tape, and tries forced colors
     stet prove
     stet release                     # writes the site to site/dist
 
@@ -35,6 +35,7 @@ Where SPEC.md is silent, the page decides:
 - Saves stay in local storage, where a browser that's killed can lose the last minute of moves.
 - The address needn't name the tape. One that names none opens the tape that was last played in any tab.
 - A window up to 896 wide has the transcript under the chart, which is pinned if the window is at least 640 high. A wider one has them side by side, and from 576 high it shows everything with no scrolling, the coach's warnings included.
+- With forced colors, light or dark, a strike is still slashed. What a hint highlights has a dashed frame. What's red has a double frame, but for a ruling, which is filled in, and a warning, which is underlined.
 - Ticks and crosses don't reason from a song's never returning, since that's the player's deducing.
 
 ### Rulings
@@ -110,11 +111,12 @@ The proofs have two limits in common:
 - **Every tape.** test/every_tape.sh makes all 2,997, holds their singles, charts and remarks to a fingerprint, finishes each by hints alone, in three per square at most, and finds a climb to salute on each. It runs native code, and page tests check a few links of each show in the page's JavaScript. Hints also have to finish random boards of right records and rulings. Their speed was measured by hand, at under a tenth of a second in Chromium on six Midnight tapes.
 - **The host's English.** listener.tests reads a line back into a remark, with no code from the wording. Every way of saying every remark has to come back as that remark, so a new or changed line fails until the listener is taught it. Nine tapes' transcripts are read from the page in the same way. Whether the listener has the English right is a matter for a reader, and so is whether the small talk says nothing about the chart.
 - **Two tabs.** Their charts, undo, redo and hints are compared with a model, over random steps.
+- **Forced colors.** test/forced_colors.mjs plays a tape in Chromium, and checks that each mark that changes the picture in the usual colors does so in forced ones. Whether a mark is easy to read was judged by eye, with the themes emulated.
 - **The page.** The glossary, the coach's words, the sign-off's words, the drawing, the keys, dragging and the layout are tested by example. The order of the closing tune is tested, but its sound isn't.
 
 ## The code
 
-It's all in site/src, but for the program in checks/ that test/every_tape.sh builds.
+It's all in site/src, but for the scripts in test/, and the program in checks/ that test/every_tape.sh builds.
 
 | Files | What they have |
 |-|-|

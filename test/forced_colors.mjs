@@ -70,8 +70,8 @@ function classesOn(tab) {
 }
 
 // These tell the player nothing more. A remark that names the record in hand has that title lit up,
-// and a primary button has its words.
-const repeats = ["named", "primary"]
+// a primary button has its words, and `dark` only chooses colors.
+const repeats = ["named", "primary", "dark"]
 
 // Plays a tape with every kind of mistake, and then by hints. Whatever class comes up on the way,
 // if it shows in the usual colors, it has to show in forced ones.

@@ -34,3 +34,8 @@ blockquote {
 @media (min-height: 40rem), (width > 56rem) and (min-height: 36rem) {
   blockquote { display: none }
 }
+
+@media (forced-colors: active) {
+  .trouble { text-decoration: underline }
+  blockquote { border: 3px dashed Highlight }
+}

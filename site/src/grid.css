@@ -183,3 +183,19 @@
   .weeks, .label { font-size: 0.62rem; letter-spacing: 0.02em }
   .positions { flex: none; height: 2.6rem }
 }
+
+/* Forced colors take away fills and shadows. What a hint marks is then dashed, and what's
+   red has a double frame, or is filled in if it's a ruling. */
+@media (forced-colors: active) {
+  .tray { position: relative }
+  :is(.square, .tray):is(.hinted, .wrong)::before { content: ""; position: absolute; inset: 0; border-radius: inherit }
+  :is(.square, .tray).wrong::before { outline: 6px double CanvasText; outline-offset: -4px }
+  :is(.square, .tray).hinted::before { border: 4px dashed Highlight }
+
+  .note.held { border: 2px solid }
+  .ruling { forced-color-adjust: none; background-color: Canvas; color: CanvasText }
+  .struck { background-image: linear-gradient(135deg, transparent calc(50% - 0.9px), currentColor 0 calc(50% + 0.9px), transparent 0) }
+  .revealed { box-shadow: none; outline: 3px dashed Highlight }
+  .ruled-in, .ruled-out { box-shadow: inset 0 0 0 1px CanvasText }
+  .ruling.wrong { background-color: CanvasText; color: Canvas; box-shadow: 0 0 0 1px CanvasText }
+}

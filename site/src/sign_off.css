@@ -29,6 +29,10 @@ footer { display: flex; flex-wrap: wrap; gap: 0.5rem }
   header { scroll-margin-top: 28rem }
 }
 
+@media (forced-colors: active) {
+  .bar { background: CanvasText }
+}
+
 @keyframes rise { from { opacity: 0 } }
 @keyframes spin { from { rotate: -3turn } }
 @keyframes grow { from { scale: 0 1 } }

@@ -93,3 +93,9 @@ li p { margin: 0 }
 @media (max-width: 56rem) and (min-height: 40rem) {
   .remark, .pages :global(:is(a, button)) { scroll-margin: 33.5rem 0 1rem }
 }
+
+@media (forced-colors: active) {
+  .broken { outline: 4px double CanvasText; outline-offset: -3px }
+  .cited { outline: 3px dashed Highlight; outline-offset: -2px }
+  .open .verdict { border: 1px solid }
+}

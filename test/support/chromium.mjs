@@ -1,7 +1,8 @@
 // Opens a built site in Chromium, for what Stet's page tests can't ask of a browser.
 import { spawn } from "node:child_process"
 import { EventEmitter, once } from "node:events"
-import { mkdtempSync, readFileSync, rmSync } from "node:fs"
+import { mkdtempSync, readFileSync } from "node:fs"
+import { rm } from "node:fs/promises"
 import { createServer } from "node:http"
 import { tmpdir } from "node:os"
 import { extname, join } from "node:path"
@@ -91,6 +92,8 @@ export async function withTab(site, use) {
     browser.kill()
     await closed
     server.close()
-    rmSync(profile, { recursive: true, force: true, maxRetries: 5 })
+
+    // Chromium's helpers can go on writing there for a moment.
+    await rm(profile, { recursive: true, force: true, maxRetries: 10 })
   }
 }
