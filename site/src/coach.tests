@@ -17,6 +17,20 @@ test "a hint points to a square and its remark, and gives the song only when ask
   expect tab.count(css(".hinted, .cited")) == 0
 }
 
+// All that a screen reader is told when the coach speaks, whether or not it's drawn.
+fn announced(tab: BrowserTab) -> Text { tab.texts(css(".coach [role=status]")).join("") }
+
+test "a hint is announced with its remark's heading and words, until it's revealed" {
+  tab = open_tab("/")
+  tab.click("Hint")
+  expect announced(tab)
+    == "Your chart and the highlighted remark are enough to settle number 1 in week 2. "
+      + "Week 3: A second straight week at number one for Barefoot Radar."
+  tab.click("Reveal it")
+  expect announced(tab)
+    == "Read what the host said. Then pick up a record, and put it on the chart."
+}
+
 test "a hint finds a mistake that no single remark shows" {
   tab = open_tab("/")
   fill_in(tab, "D.A.")
