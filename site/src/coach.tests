@@ -170,6 +170,13 @@ test "revealed rulings are highlighted and put into words, until a record or a r
   expect tab.count(css(".revealed")) == 0 and coach(tab).starts_with("Choose a square")
 }
 
+// The heading and the words of any remark that's highlighted in the transcript.
+fn highlighted(tab: BrowserTab) -> Text {
+  words = tab.texts(css(".cited")).first() else return ""
+  lines = tab.texts(css(".stamp, .cited"))
+  " {lines[(lines.find(words) else panic("it's among them")) - 1]}: {words}"
+}
+
 test "hints finish the tape, and each says what it's about and what it rests on" {
   set_time_limit(120s)
   (show, number) = each(("breakfast", 1), ("midnight", 1))
@@ -181,6 +188,7 @@ test "hints finish the tape, and each says what it's about and what it rests on"
     tab.click("Hint")
     said = coach(tab)
     expect tab.count(css(".cited")) == if said.contains("the highlighted remark") { 1 } else { 0 }
+    expect announced(tab) == said + highlighted(tab)
     expect tab.count(css(".revealed")) == 0
     if tab.count(css(".hinted")) == 1 {
       id = tab.attribute(css(".hinted"), "id") else panic("a square has an id")
