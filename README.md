@@ -57,6 +57,7 @@ Where SPEC.md is silent, the page decides:
 - A step that settles a square comes first, preferring one that needs no remark. A square is settled when one song is left for it, or when it's the last square left for a song that must be on the chart.
 - Otherwise the step offers rulings about the one song that it names, which are revealed in one move. None is already plain: made before, about a song that's placed that week, or shutting a song out of squares that records, strikes and Outs have already closed to it.
 - After Hint, its words, its button and the words of any remark that it rests on are in view together, in any window at least 320 wide and 375 high. A window that's too short to show the transcript's remark with the chart stays with the chart, and the coach quotes the remark.
+- What a screen reader is told of a hint includes the heading and the words of any remark that it rests on.
 - A hint goes when a record or a ruling changes.
 - From an empty chart, hints alone finish every tape within three hints per square, each appearing within a second.
 

@@ -1,28 +1,19 @@
-.coach {
-  display: flex;
-  flex-wrap: wrap;
-  align-items: center;
-  gap: 0.3rem 0.6rem;
-  min-height: 2.5rem;
-  padding-inline: 0.3rem;
-  scroll-margin-bottom: 0.4rem;
-}
-
-p { flex: 1; margin: 0; font-size: 0.92rem; line-height: 1.3 }
+.coach { display: flex; align-items: center; gap: 0.6rem; min-height: 2.5rem; padding-inline: 0.3rem; scroll-margin-bottom: 0.4rem }
+[role="status"] { position: relative; flex: 1 }
+p { margin: 0; font-size: 0.92rem; line-height: 1.3 }
 .hint { font-weight: 600; color: var(--lamp) }
 .trouble { font-weight: 600; color: #ff9a90 }
 button { flex: none }
 
 /* It looks as the remark does in the transcript. */
 blockquote {
-  width: 100%;
-  margin: 0;
+  margin: 0.3rem 0 0;
   padding: 0.2rem 0.5rem;
   border: 1.5px solid #d98a00;
   border-radius: 5px;
   background: #ffe39c;
   color: var(--ink);
-  font: 0.84rem/1.3 var(--font-typed);
+  font: 0.78rem/1.3 var(--font-typed);
 }
 
 @media (max-width: 56rem) {
@@ -30,9 +21,10 @@ blockquote {
   p { font-size: 0.78rem }
 }
 
-/* These windows have room for the remark itself, under a pinned chart or beside the whole desk. */
+/* These windows have room for the remark itself, under a pinned chart or beside the whole desk. So the
+   quote is only for a screen reader. */
 @media (min-height: 40rem), (width > 56rem) and (min-height: 36rem) {
-  blockquote { display: none }
+  blockquote { position: absolute; top: 0; width: 1px; height: 1px; padding: 0; overflow: hidden; clip-path: inset(50%); white-space: nowrap }
 }
 
 @media (forced-colors: active) {

@@ -10,17 +10,20 @@ pub view Coach() {
   live hint = if game.notice is none { game.hint } else { none }
 
   <div id="coach" class="coach">
-    <p role="status">
-      if @hint is some(hint) {
-        <span class="hint">{explain(hint)}</span>
-      } else if trouble() is some(words) {
-        <span class="trouble">{words}</span>
-      } else if game.revealed.first() is some(ruling) {
-        <span class="hint">{lesson_from(game.revealed, game.title_of(ruling.song))}</span>
-      } else {
-        "{advice()}"
-      }
-    </p>
+    <div role="status">
+      <p>
+        if @hint is some(hint) {
+          <span class="hint">{explain(hint)}</span>
+        } else if trouble() is some(words) {
+          <span class="trouble">{words}</span>
+        } else if game.revealed.first() is some(ruling) {
+          <span class="hint">{lesson_from(game.revealed, game.title_of(ruling.song))}</span>
+        } else {
+          "{advice()}"
+        }
+      </p>
+      if @hint is not none and game.cited is some(index) { <Quote index={index}/> }
+    </div>
     if @hint is some(hint) {
       <button class="small" on.click={game.follow_hint()}>
         if hint is :mistake(_) | :wrong_ruling(_) { "Take it off" } else { "Reveal it" }
@@ -30,7 +33,6 @@ pub view Coach() {
         "Show the remark"
       </button>
     }
-    if @hint is not none and game.cited is some(index) { <Quote index={index}/> }
   </div>
 }
 

@@ -234,9 +234,10 @@ fn is_in_view(box: BoundingBox, height: Int) -> Bool {
 
 // Whether the remark is quoted in the window, or shows in the transcript, clear of the chart.
 fn shows_remark(tab: BrowserTab, height: Int) -> Bool {
-  if tab.texts(css(".coach blockquote")) is [quote] {
-    return quote.ends_with(": {tab.texts(css(".cited"))[0]}")
-      and is_in_view(tab.bounding_box(css(".coach blockquote")), height)
+  // A quote that's only for a screen reader is a few pixels wide.
+  quote = tab.bounding_box(css(".coach blockquote"))
+  if quote.width > 100.0 {
+    return announced(tab).ends_with(highlighted(tab)) and is_in_view(quote, height)
   }
 
   (desk, pages) = (tab.bounding_box(css(".desk")), tab.bounding_box(css(".pages")))
