@@ -2,7 +2,7 @@
 
 A logic puzzle. Six weeks of a record chart are lost, and only the radio host's chatter survives. Put each song back where it was, and the positions join into a chart of rises and falls.
 
-Pick up a record by its sleeve, or by its title in the transcript, and choose a square. You can also drag it, or type its letter. The pencil notes a song's possible places. Strike rules a song out of a square, and the trays under each week rule it In or Out. A remark is ticked when your chart makes it true, and crossed when your chart goes against it. A hint is one step. It points to a square or names a song, shows what it rests on, and reveals the rest only if you ask. Once the chart is restored, the host signs off with the summer's biggest hit, its biggest climb and the standings.
+Pick up a record by its sleeve, or by its title in the transcript, and choose a square. You can also drag its sleeve, or type its letter. The pencil notes a song's possible places. Strike rules a song out of a square, and the trays under each week rule it In or Out. A remark is ticked when your chart makes it true, and crossed when your chart goes against it. A hint is one step. It points to a square or names a song, shows what it rests on, and reveals the rest only if you ask. Once the chart is restored, the host signs off with the summer's biggest hit, its biggest climb and the standings.
 
 There are three shows, from a Top 4 with six songs to a Top 6 with ten, and each has 999 tapes. A link such as `?show=midnight&tape=12` always gives the same puzzle. Your work is saved in the browser.
 
@@ -13,10 +13,6 @@ The page is written in Stet, whose pages are experimental. It has only been trie
     stet test --scripts              # also plays every tape, and tries forced colors
     stet prove
     stet release                     # writes the site to site/dist
-
-## An open question
-
-**What should the host say when climbs tie?** The ticket that asked for the summer's biggest climb doesn't say, and SPEC.md forbids "biggest" in a tie. It matters on 1,494 of the 2,997 tapes, and on 75 of those a song ties only with itself. For now the host says that the honors are shared, and names each of the tied climbs, which are all marked. Breakfast tape 2 has two, and Midnight tape 232 has the most, seven.
 
 ## The rules
 
@@ -30,7 +26,8 @@ Where SPEC.md is silent, the page decides:
 - "Never above" compares two songs in the weeks when both are on the chart.
 - The host avoids remarks that are true but could mislead. A biggest climber always has a runner-up, a streak is the song's first spell at that position, and a song that's "never above" its rival never charted without it.
 - The player's own chart may bring a song back, since that's a mistake to learn from. It's marked in red, and can't win.
-- Undo goes back to when the tab came to this tape, or to when another tab last changed this tape's chart.
+- Undo goes back to when the tab came to this tape, or to when another tab last changed this tape's chart, and 1,000 moves at most.
+- Only sleeves can be dragged, and not titles or placed records.
 - A damaged save loses just what's damaged: a mark, a ruling or a tape that can't be read, a mark or a ruling that's outside its show, a record that clashes with an earlier one, or an In or Out that a later one replaces. A tape whose show or number can't be read is dropped, and no other tape changes. Damage that leaves another valid tape's name, such as 12 turned into 13, can't be noticed, and the work is then taken for that tape's. A save that isn't a JSON object at all is set aside whole, and the player starts afresh. The page doesn't announce either.
 - Saves stay in local storage, where a browser that's killed can lose the last minute of moves.
 - The address needn't name the tape. One that names none opens the tape that was last played in any tab.
@@ -64,10 +61,10 @@ Where SPEC.md is silent, the page decides:
 ### The sign-off
 
 - After the biggest hit, the host tells of the summer's biggest climb: the song, the places that it gained from one week to the next, and the week that it arrived in. The line isn't a remark, so it has no tick and isn't counted.
-- If climbs tie, even two by one song, none is called the biggest. The host names them all, as sharing the honors.
+- If climbs tie, even two by one song, none is called the biggest. The host names them all, as sharing the honors, and all are marked.
 - Each stretch of line that the host tells of is outlined on the chart, and no other is.
 - The line and the outline show just while the chart is restored, and the In and Out rows just while it isn't.
-- When a chart is restored, or opened again, the top of the sign-off comes into view with all of the host's words. A reload keeps the place that the player had scrolled a phone's page to.
+- When a chart is restored, or opened again, the top of the sign-off comes into view with all of the host's words. In a window under 360 wide, the words may need scrolling. A reload keeps the place that the player had scrolled a phone's page to, and so does Back.
 
 ### What must always hold
 
@@ -112,6 +109,7 @@ The proofs have two limits in common:
 - **Every tape.** test/every_tape.sh makes all 2,997, holds their singles, charts and remarks to a fingerprint, finishes each by hints alone, in three per square at most, and finds a climb to salute on each. It runs native code, and page tests check a few links of each show in the page's JavaScript. Hints also have to finish random boards of right records and rulings. Their speed was measured by hand, at under a tenth of a second in Chromium on six Midnight tapes.
 - **The host's English.** listener.tests reads a line back into a remark, with no code from the wording. Every way of saying every remark has to come back as that remark, so a new or changed line fails until the listener is taught it. Nine tapes' transcripts are read from the page in the same way. Whether the listener has the English right is a matter for a reader, and so is whether the small talk says nothing about the chart.
 - **Two tabs.** Their charts, undo, redo and hints are compared with a model, over random steps.
+- **Hints on the page.** That a hint is in view is tested for every hint of three tapes, in drawn windows. That it announces its remark is tested for every hint of two. No real phone or screen reader was used.
 - **Forced colors.** test/forced_colors.mjs plays a tape in Chromium, and checks that each mark that changes the picture in the usual colors does so in forced ones. Whether a mark is easy to read was judged by eye, with the themes emulated.
 - **The page.** The glossary, the coach's words, the sign-off's words, the drawing, the keys, dragging and the layout are tested by example. The order of the closing tune is tested, but its sound isn't.
 

@@ -1,5 +1,7 @@
 # Reviews
 
+These are as the reviewers wrote them. Their three bugs have since been fixed or made limits, and README.md has today's rules. Four questions are still open, all from the first review: Undo under the finger, rulings that leave no possible chart, bad links and lost work.
+
 ## 2027-01-08, at ec29ba8
 
 Three small bugs turned up, each against a rule in README.md. No tape, hint or salute was found to be wrong.
