@@ -290,6 +290,10 @@ pub fn Board.clashes_with(self, shape: Shape, ruling: Ruling) -> Bool {
 }
 
 fn Board.is_placed_or_in(self, song: Song, week: Week) -> Bool {
+  claim result
+    == ((any position: Position { @puts(song, week, position) })
+      or @songs_ruled(week, :ruled_in).has(song))
+
   @position_of(song, week) is not none or @rulings.has(Ruling { song, week, kind: :ruled_in })
 }
 

@@ -21,8 +21,8 @@ blockquote {
   p { font-size: 0.78rem }
 }
 
-/* These windows have room for the remark itself, under a pinned chart or beside the whole desk. So the
-   quote is only for a screen reader. */
+/* These windows have room for the remark itself, under a pinned chart or beside the whole desk.
+   So the quote is only for a screen reader. */
 @media (min-height: 40rem), (width > 56rem) and (min-height: 36rem) {
   blockquote { position: absolute; top: 0; width: 1px; height: 1px; padding: 0; overflow: hidden; clip-path: inset(50%); white-space: nowrap }
 }
