@@ -408,6 +408,12 @@ pub fn Board.is_comeback(self, shape: Shape, song: Song, week: Week) -> Bool {
       and @lists(shape, song, week)
   }
 
+  prove every earlier: Week, gap: Week {
+    if earlier < gap and @lists(shape, song, earlier) {
+      any before in 0..gap { @lists(shape, song, before) }
+    }
+  }
+
   @lists(shape, song, week) and any gap in 0..week {
     @known_place(shape, song, gap) == off_chart
       and any earlier in 0..gap { @lists(shape, song, earlier) }
