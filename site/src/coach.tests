@@ -1,6 +1,6 @@
 import random
 import test_tabs { BoundingBox, BrowserTab, css, open_tab, wait }
-import ./player { coach, drawn, fill_in, first_answer, rule, square, strike }
+import ./player { coach, drawn, fill_in, first_answer, pick_up, rule, square, strike }
 import ./tapes { Show }
 
 with test_tabs
@@ -139,6 +139,18 @@ test "a hint says why a square needs no remark" {
   expect coach(tab) == "A song that's In has only one square left: number 4 in week 1."
 }
 
+test "a hint doesn't count a week's Ins, though it counts its Outs" {
+  tab = open_tab("/")
+  rule(tab, "ABDE", "in", 3)
+  strike(tab, "ABE", 3, 3)
+  tab.click("Hint")
+  expect coach(tab)
+    == "Your chart and the highlighted remark are enough to settle number 1 in week 2."
+  rule(tab, "CF", "out", 3)
+  tab.click("Hint")
+  expect coach(tab) == "Only one song is left for number 3 in week 3."
+}
+
 test "a hint states the rule that a song never returns, when it rests on that" {
   tab = open_tab("/")
   fill_in(tab, "...E B.DF .E..")
@@ -217,6 +229,41 @@ test "hints finish the tape, and each says what it's about and what it rests on"
   if show == "breakfast" { expect drawn(tab) == first_answer }
 }
 
+test "a try that can't work hides a hint's words, until a record is picked up" {
+  tab = open_tab("/")
+  tab.click("Hint")
+  hint = announced(tab)
+  tab.click(square(1, 1))
+  expect announced(tab) == "Pick up a record first, from the row above the chart."
+  expect not tab.is_visible("Reveal it") and tab.count(css(".coach blockquote")) == 0
+  expect tab.attribute(css(".hinted"), "id") == "cell-2-1"
+  expect tab.texts(css(".cited")) == ["A second straight week at number one for Barefoot Radar."]
+  pick_up(tab, 'A')
+  expect announced(tab) == hint and tab.is_visible("Reveal it")
+}
+
+test "a week that Ins fill makes a return, until a record gives it one song too many" {
+  tab = open_tab("/")
+  rule(tab, "ABDE", "in", 3)
+  for week in [2, 4] { rule(tab, "F", "in", week) }
+  expect tab.texts(css(".ruling.wrong")) == ["F"] and tab.texts(css("#in-4 .wrong")) == ["F"]
+  expect coach(tab)
+    == "Foam Party Blues is back in week 4, but a song that drops out never returns."
+  fill_in(tab, ".... .... C...")
+  expect tab.count(css(".ruling.wrong")) == 0 and coach(tab) == "Your chart goes against 3 remarks."
+}
+
+test "of several clashes, the coach names the one in the earliest week" {
+  tab = open_tab("/")
+  for week in [5, 2] { rule(tab, "B", "out", week) }
+  fill_in(tab, ".... .... .... .... B...")
+  fill_in(tab, ".... B...")
+  expect tab.texts(css(".ruled-out.wrong")) == ["B", "B"]
+  expect coach(tab) == "Your records go against the Out for Barefoot Radar in week 2."
+  rule(tab, "B", "out", 2)
+  expect coach(tab) == "Your records go against the Out for Barefoot Radar in week 5."
+}
+
 test "a broken remark that's out of sight can be brought into view" {
   tab = open_tab("/")
   tab.resize(390, 700)
@@ -267,6 +314,26 @@ test "a hint is in view with its button and its remark, even in a short window" 
   if height >= 768 { expect is_in_view(tab.bounding_box(css(".chart")), height) }
   tab.click("Reveal it")
   expect tab.name_of(square(4, 6)) == "Week 4, number 6: Candy Comet"
+}
+
+test "the coach quotes a remark just where the window is too short for the transcript's" {
+  set_time_limit(120s)
+  (width, height, is_quoted) =
+    each((896, 640, false), (896, 639, true), (897, 576, false), (897, 575, true))
+  tab = open_tab("/?show=midnight&tape=19")
+  tab.resize(width, height)
+  tab.click("Hint")
+  expect shows_hint(tab, height)
+  expect (tab.bounding_box(css(".coach blockquote")).width > 100.0) == is_quoted
+
+  // Scrolling to the end takes the desk off the top, unless it's pinned or the page all fits.
+  tab.scroll_by(css(".coach"), 0.0, 5000.0)
+  wait(1s)
+  if width == 896 {
+    expect (tab.bounding_box(css(".desk")).y == 0.0) == (height == 640)
+  }
+
+  if height == 576 { expect tab.bounding_box(css(".studio")).y == 0.0 }
 }
 
 test "a warning is in view in a short laptop window, with no scrolling" {

@@ -1,5 +1,5 @@
 import test_tabs { BrowserTab, css, open_blank_tab, open_tab }
-import ./player { coach, drawn, fill_in, pick_up, square }
+import ./player { coach, drawn, fill_in, pick_up, rule, square, tray }
 
 with test_tabs
 
@@ -57,6 +57,30 @@ test "picking up a record puts the eraser down, even if it was held before" {
   expect drawn(tab).starts_with("A...")
 }
 
+test "the pencil makes rulings in a tray, and Erase empties just that tray, in one move" {
+  tab = open_tab("/")
+  tab.click("Pencil")
+  rule(tab, "AB", "in", 1)
+  rule(tab, "C", "out", 1)
+  expect tab.texts(css(".ruling")) == ["A", "B", "C"] and tab.count(css(".note")) == 0
+  tab.click("Erase")
+  tab.click(tray("in", 1))
+  expect tab.texts(css(".ruling")) == ["C"] and tab.texts(css("#out-1 .ruling")) == ["C"]
+  expect coach(tab) == "Choose a square to clear."
+  tab.click("Undo")
+  expect tab.texts(css("#in-1 .ruling")) == ["A", "B"]
+}
+
+test "another tape begins with Place, and an empty hand" {
+  tab = open_tab("/")
+  tab.click("Strike")
+  pick_up(tab, 'C')
+  chosen = css(`:is(.toolbar, .crate) [aria-pressed="true"]`)
+  expect tab.count(chosen) == 2
+  tab.click("Next tape")
+  expect tab.texts(chosen) == ["Place"]
+}
+
 test "moves are undone and redone in order, and a new move ends the redoing" {
   tab = open_tab("/")
   fill_in(tab, "ABC.")
@@ -66,6 +90,19 @@ test "moves are undone and redone in order, and a new move ends the redoing" {
   expect drawn(tab).starts_with("AB..")
   fill_in(tab, "...D")
   expect tab.is_disabled("Redo")
+}
+
+test "Undo goes back 1,000 moves, and no further" {
+  set_time_limit(480s)
+  tab = open_tab("/")
+  pick_up(tab, 'A')
+  for _ in 0..1001 { tab.click(square(1, 1)) }
+  expect drawn(tab).starts_with("A...")
+  undo = css(`[aria-label="Undo"]`)
+  for _ in 0..999 { tab.click(undo) }
+  expect tab.is_enabled(undo)
+  tab.click(undo)
+  expect tab.is_disabled(undo) and drawn(tab).starts_with("A...")
 }
 
 test "starting over asks first, and can be undone" {
