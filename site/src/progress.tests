@@ -1,6 +1,7 @@
+// Reading a save, whether it's whole, old or damaged.
 import test_tabs { BrowserTab, css, open_tab }
-import ./player { drawn, fill_in }
-import ./samples { a, b, board_from, mark, ruled_in, ruled_out, small_chart, strike }
+import ./player { coach, drawn, fill_in }
+import ./samples { a, b, c, d, g, board_from, mark, ruled_in, ruled_out, small_chart, strike }
 
 with test_tabs
 
@@ -173,4 +174,124 @@ test "a saved ruling that's damaged, replaced or outside its show is lost, and n
 test "a finished chart has no rulings, even if it was saved with some" {
   answer = "AB AB AB BC CB CD"
   expect loaded(json.encode(board_from(answer, [ruled_out(a, 0)]))) == board_from(answer)
+}
+
+test "a damaged save gives an empty chart that can be played" {
+  tab = open_tab("/")
+  tab.store(
+    :local,
+    "shelf",
+    `{"drafts":[{"tape":{"show":"breakfast","number":1},"board":{"records":[{"cell":{"week":9,"position":1},"song":0}]}}]}`,
+  )
+  tab.reload()
+  fill_in(tab, ".B..")
+  expect drawn(tab) == ".B.. .... .... .... .... ...."
+}
+
+// Opens Breakfast tape 1 from a save that has these marks, and a record on tape 2 as well.
+fn open_saved(records: List<Mark>, notes: List<Mark>) -> BrowserTab {
+  text = `{"recent":[],"drafts":[{"tape":{"show":"breakfast","number":1},`
+    + `"board":{"records":RECORDS,"notes":NOTES,"rulings":[]}},`
+    + `{"tape":{"show":"breakfast","number":2},`
+    + `"board":{"records":[{"cell":{"week":0,"position":1},"song":2}],"notes":[],"rulings":[]}}],`
+    + `"restored":[]}`
+  tab = open_tab("/")
+  tab.store(
+    :local,
+    "shelf",
+    text.replace("RECORDS", json.encode(records)).replace("NOTES", json.encode(notes)),
+  )
+  tab.reload()
+  tab
+}
+
+test "a saved mark that's outside its show is dropped, and the rest of the save is kept" {
+  stray = each(mark(g, 1, 1), mark(9, 1, 1), mark(a, 1, 5), mark(a, 1, 6))
+  tab = open_saved([mark(d, 0, 1), stray], [mark(b, 0, 2), stray])
+  expect drawn(tab) == "D... .... .... .... .... ...." and tab.texts(css(".note")) == ["B"]
+  expect tab.count(css(".broken, .lines path")) == 0
+  tab.click("Hint")
+  expect tab.is_visible("Reveal it")
+  tab.click("Next tape")
+  expect drawn(tab).starts_with("C...")
+}
+
+test "a record that can't be read costs no other tape its work" {
+  tab = open_tab("/")
+  tab.store(
+    :local,
+    "shelf",
+    `{"restored":[{"show":"breakfast","number":5}],"drafts":[`
+      + `{"tape":{"show":"breakfast","number":1},"board":{"records":[{"cell":{"week":0,"position":1},"song":3}]}},`
+      + `{"tape":{"show":"breakfast","number":2},"board":{"records":[{"cell":{"week":9,"position":1},"song":0}]}}]}`,
+  )
+  tab.reload()
+  expect drawn(tab).starts_with("D...") and tab.is_visible("easy · 1 done")
+}
+
+test "of two saved records that clash, the first that's within its show is kept" {
+  tab = open_saved(
+    each(
+      [mark(d, 0, 1), mark(a, 0, 1)],
+      [mark(d, 0, 1), mark(d, 0, 2)],
+      [mark(g, 0, 1), mark(d, 0, 1)],
+      [mark(d, 0, 6), mark(d, 0, 1)],
+    ),
+    [mark(b, 0, 2), mark(b, 0, 2)],
+  )
+
+  expect drawn(tab) == "D... .... .... .... .... ...." and tab.texts(css(".note")) == ["B"]
+  tab.click("Next tape")
+  expect drawn(tab).starts_with("C...")
+}
+
+test "a mark that's saved twice counts once" {
+  tab = open_saved([mark(d, 0, 1), mark(d, 0, 1)], [mark(c, 0, 2), mark(c, 0, 2)])
+  expect drawn(tab).starts_with("D...") and tab.texts(css(".note")) == ["C"]
+  fill_in(tab, "D...")
+  expect tab.count(css(".placed")) == 0
+}
+
+test "a tape that's saved twice as restored counts once" {
+  tab = open_tab("/")
+  tab.store(
+    :local,
+    "shelf",
+    `{"restored":[{"show":"breakfast","number":2},{"show":"breakfast","number":2}]}`,
+  )
+  expect tab.texts(css(".dial small")) == ["easy · 1 done", "medium", "hard"]
+}
+
+test "a draft whose number can't be read is dropped, and doesn't take the place of tape 1's" {
+  tab = open_tab("/?show=midnight&tape=12")
+  fill_in(tab, ". . . .A")
+  tab.visit("/?show=midnight&tape=1")
+  fill_in(tab, "IA")
+  save = tab.stored(:local, "shelf") else panic("the moves were saved")
+  tab.store(:local, "shelf", save.replace(`"number":12`, `"numbet":12`))
+  tab.reload()
+  expect drawn(tab) == "IA.... ...... ...... ...... ...... ......"
+  fill_in(tab, ". B")
+  tab.reload()
+  expect drawn(tab) == "IA.... B..... ...... ...... ...... ......"
+  tab.visit("/?show=midnight&tape=12")
+  expect tab.count(css(".placed")) == 0
+}
+
+test "a restored tape whose show or number can't be read gives away no tape's answer" {
+  tab = open_tab("/")
+  tab.store(
+    :local,
+    "shelf",
+    `{"restored":[{"show":"midnight","numbet":12},{"shov":"midnight","number":12},`
+      + `{"show":"drivetime","number":4}]}`,
+  )
+
+  for (show, number) in [("midnight", 1), ("midnight", 12), ("breakfast", 1), ("breakfast", 12)] {
+    tab.visit("/?show={show}&tape={number}")
+    expect tab.count(css(".placed")) == 0
+  }
+
+  tab.visit("/?show=drivetime&tape=4")
+  expect coach(tab) == "The chart is restored!"
 }

@@ -1,8 +1,6 @@
-import json
-import test_tabs { BrowserTab, css, open_tab, wait }
-import ./board { Mark }
+// Choosing a tape, and keeping its chart across reloads and tabs.
+import test_tabs { css, open_tab, wait }
 import ./player { coach, drawn, fill_in, first_answer, open_restored }
-import ./samples { a, b, c, d, g, mark }
 
 with test_tabs
 
@@ -101,92 +99,6 @@ test "a restored tape is counted once, and can be played again" {
   expect tab.count(css(".placed")) == 0 and tab.is_visible("easy · 1 done")
 }
 
-test "a damaged save gives an empty chart that can be played" {
-  tab = open_tab("/")
-  tab.store(
-    :local,
-    "shelf",
-    `{"drafts":[{"tape":{"show":"breakfast","number":1},"board":{"records":[{"cell":{"week":9,"position":1},"song":0}]}}]}`,
-  )
-  tab.reload()
-  fill_in(tab, ".B..")
-  expect drawn(tab) == ".B.. .... .... .... .... ...."
-}
-
-// Opens Breakfast tape 1 from a save that has these marks, and a record on tape 2 as well.
-fn open_saved(records: List<Mark>, notes: List<Mark>) -> BrowserTab {
-  text = `{"recent":[],"drafts":[{"tape":{"show":"breakfast","number":1},`
-    + `"board":{"records":RECORDS,"notes":NOTES,"rulings":[]}},`
-    + `{"tape":{"show":"breakfast","number":2},`
-    + `"board":{"records":[{"cell":{"week":0,"position":1},"song":2}],"notes":[],"rulings":[]}}],`
-    + `"restored":[]}`
-  tab = open_tab("/")
-  tab.store(
-    :local,
-    "shelf",
-    text.replace("RECORDS", json.encode(records)).replace("NOTES", json.encode(notes)),
-  )
-  tab.reload()
-  tab
-}
-
-test "a saved mark that's outside its show is dropped, and the rest of the save is kept" {
-  stray = each(mark(g, 1, 1), mark(9, 1, 1), mark(a, 1, 5), mark(a, 1, 6))
-  tab = open_saved([mark(d, 0, 1), stray], [mark(b, 0, 2), stray])
-  expect drawn(tab) == "D... .... .... .... .... ...." and tab.texts(css(".note")) == ["B"]
-  expect tab.count(css(".broken, .lines path")) == 0
-  tab.click("Hint")
-  expect tab.is_visible("Reveal it")
-  tab.click("Next tape")
-  expect drawn(tab).starts_with("C...")
-}
-
-test "a record that can't be read costs no other tape its work" {
-  tab = open_tab("/")
-  tab.store(
-    :local,
-    "shelf",
-    `{"restored":[{"show":"breakfast","number":5}],"drafts":[`
-      + `{"tape":{"show":"breakfast","number":1},"board":{"records":[{"cell":{"week":0,"position":1},"song":3}]}},`
-      + `{"tape":{"show":"breakfast","number":2},"board":{"records":[{"cell":{"week":9,"position":1},"song":0}]}}]}`,
-  )
-  tab.reload()
-  expect drawn(tab).starts_with("D...") and tab.is_visible("easy · 1 done")
-}
-
-test "of two saved records that clash, the first that's within its show is kept" {
-  tab = open_saved(
-    each(
-      [mark(d, 0, 1), mark(a, 0, 1)],
-      [mark(d, 0, 1), mark(d, 0, 2)],
-      [mark(g, 0, 1), mark(d, 0, 1)],
-      [mark(d, 0, 6), mark(d, 0, 1)],
-    ),
-    [mark(b, 0, 2), mark(b, 0, 2)],
-  )
-
-  expect drawn(tab) == "D... .... .... .... .... ...." and tab.texts(css(".note")) == ["B"]
-  tab.click("Next tape")
-  expect drawn(tab).starts_with("C...")
-}
-
-test "a mark that's saved twice counts once" {
-  tab = open_saved([mark(d, 0, 1), mark(d, 0, 1)], [mark(c, 0, 2), mark(c, 0, 2)])
-  expect drawn(tab).starts_with("D...") and tab.texts(css(".note")) == ["C"]
-  fill_in(tab, "D...")
-  expect tab.count(css(".placed")) == 0
-}
-
-test "a tape that's saved twice as restored counts once" {
-  tab = open_tab("/")
-  tab.store(
-    :local,
-    "shelf",
-    `{"restored":[{"show":"breakfast","number":2},{"show":"breakfast","number":2}]}`,
-  )
-  expect tab.texts(css(".dial small")) == ["easy · 1 done", "medium", "hard"]
-}
-
 test "the game goes on when storage is full" {
   tab = open_tab("/")
   tab.set_storage_full(true)
@@ -209,38 +121,4 @@ test "agreeing to start over doesn't clear a tape that Back has gone to meanwhil
   tab.back()
   if tab.is_visible("Clear the chart") { tab.click("Clear the chart") }
   expect drawn(tab).starts_with("A...")
-}
-
-test "a draft whose number can't be read is dropped, and doesn't take the place of tape 1's" {
-  tab = open_tab("/?show=midnight&tape=12")
-  fill_in(tab, ". . . .A")
-  tab.visit("/?show=midnight&tape=1")
-  fill_in(tab, "IA")
-  save = tab.stored(:local, "shelf") else panic("the moves were saved")
-  tab.store(:local, "shelf", save.replace(`"number":12`, `"numbet":12`))
-  tab.reload()
-  expect drawn(tab) == "IA.... ...... ...... ...... ...... ......"
-  fill_in(tab, ". B")
-  tab.reload()
-  expect drawn(tab) == "IA.... B..... ...... ...... ...... ......"
-  tab.visit("/?show=midnight&tape=12")
-  expect tab.count(css(".placed")) == 0
-}
-
-test "a restored tape whose show or number can't be read gives away no tape's answer" {
-  tab = open_tab("/")
-  tab.store(
-    :local,
-    "shelf",
-    `{"restored":[{"show":"midnight","numbet":12},{"shov":"midnight","number":12},`
-      + `{"show":"drivetime","number":4}]}`,
-  )
-
-  for (show, number) in [("midnight", 1), ("midnight", 12), ("breakfast", 1), ("breakfast", 12)] {
-    tab.visit("/?show={show}&tape={number}")
-    expect tab.count(css(".placed")) == 0
-  }
-
-  tab.visit("/?show=drivetime&tape=4")
-  expect coach(tab) == "The chart is restored!"
 }

@@ -1,12 +1,39 @@
 import test_tabs { css, open_tab }
 import ./listener { understand }
 import ./maker { make_puzzle }
-import ./player { drawn, fill_in, open_restored }
+import ./player { coach, drawn, fill_in, open_restored, pick_up, square }
 import ./remarks { Remark }
 import ./samples { chart_from }
 import ./tapes { Show, Tape }
 
 with test_tabs
+
+test "the transcript has each remark under its week" {
+  tab = open_tab("/")
+  expect tab.texts(css(".stamp, .remark")) == [
+    "Week 1",
+    "One place behind Deckchair Days, and breathing down its neck, is Barefoot Radar.",
+    "Week 2",
+    "Hold on to your hats for Echo Motel, the week's biggest climber.",
+    "That was Foam Party Blues, this week's number four.",
+    "Week 3",
+    "A second straight week at number one for Barefoot Radar.",
+    "At number three, turn it up for Deckchair Days.",
+    "Hankies out. Foam Party Blues has just dropped off the chart.",
+    "Week 4",
+    "Deckchair Days and Echo Motel have swapped places.",
+    "Hankies out. Arcade Angel has just dropped off the chart.",
+    "Week 5",
+    "That was Chlorine Kiss, this week's number four.",
+    "Week 6",
+    "Deckchair Days climbs one place this week.",
+    "Barefoot Radar is right where we left it last week.",
+    "All summer",
+    "In all, Deckchair Days had one week at number one.",
+    "Chlorine Kiss was never above its great rival, Echo Motel.",
+    "Chlorine Kiss got to number four, and no higher.",
+  ]
+}
 
 test "the transcript's English has all of a tape's remarks, and is true of the chart that's drawn" {
   tape = Tape { show: each(Show.breakfast, :drivetime, :midnight), number: each(1, 12, 999) }
@@ -29,6 +56,32 @@ test "the transcript's English has all of a tape's remarks, and is true of the c
   for remark in heard { expect remark.is_true_of(chart) }
   remarks = make_puzzle(tape).clues.map(clue => clue.remark)
   expect heard == remarks.sorted_by(remark => remark.week() else week_count)
+}
+
+test "a title in the transcript picks up its record, and marks the remarks that name it" {
+  tab = open_tab("/")
+  tab.click(css(".title", text: "Arcade Angel"))
+  tab.click(square(3, 4))
+  expect drawn(tab) == ".... .... ...A .... .... ...."
+  pick_up(tab, 'E')
+  expect tab.texts(css(".named")) == [
+    "Hold on to your hats for Echo Motel, the week's biggest climber.",
+    "Deckchair Days and Echo Motel have swapped places.",
+    "Chlorine Kiss was never above its great rival, Echo Motel.",
+  ]
+}
+
+test "a remark is ticked when it fits, and crossed for as long as it can't" {
+  tab = open_tab("/")
+  fill_in(tab, ".... ...F")
+  expect tab.texts(css(".kept")) == ["That was Foam Party Blues, this week's number four."]
+  fill_in(tab, ".... .... ...F")
+  expect tab.texts(css(".broken"))
+    == ["Hankies out. Foam Party Blues has just dropped off the chart."]
+  expect tab.texts(css(".tally")) == ["1/14 fit"]
+  expect coach(tab) == "Your chart goes against 1 remark."
+  tab.click(square(3, 4))
+  expect tab.count(css(".broken")) == 0
 }
 
 test "a verdict has its own sign, and its own words for a screen reader" {
