@@ -1,6 +1,7 @@
 // The page as a whole.
 import test_tabs { css, open_tab, wait }
-import ./player { fill_in, open_restored }
+import ./player { fill_in }
+import ./saves { open_restored }
 
 with test_tabs
 

@@ -1,5 +1,6 @@
 import test_tabs { BrowserTab, css, open_tab }
-import ./player { drawn, open_restored, square }
+import ./player { drawn, square }
+import ./saves { open_restored }
 
 with test_tabs
 

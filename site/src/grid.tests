@@ -1,7 +1,9 @@
 import json
-import test_tabs { BrowserTab, css, open_tab }
-import ./player { coach, drawn, fill_in, open_restored, square }
+import test_tabs { css, open_tab }
+import ./board { Board }
+import ./player { coach, drawn, fill_in, square }
 import ./samples { a, board_from, mark, ruled_in, ruled_out }
+import ./saves { draft_for, open_restored, open_with, save_of, tape_name }
 
 with test_tabs
 
@@ -77,8 +79,8 @@ test "a restored chart's lines still meet their squares, with the trays gone" {
   expect (2.0 * line.y + line.height - top.y - bottom.y - bottom.height).abs() < 2.0
 }
 
-// Opens Midnight tape 1 with so many songs In each week and the rest Out, and a full first square.
-fn open_crowded(ins: [Int]) -> BrowserTab {
+// A Midnight board with so many songs In each week and the rest Out, and a full first square.
+fn crowded_board(ins: [Int]) -> Board {
   var board = board_from("")
   board.toggle_note(mark(a, 0, 1))
   for song in 0..10 {
@@ -88,15 +90,14 @@ fn open_crowded(ins: [Int]) -> BrowserTab {
     }
   }
 
-  tab = open_tab("/?show=midnight&tape=1")
-  draft = `{"tape":{"show":"midnight","number":1},"board":` + json.encode(board) + `}`
-  tab.store(:local, "shelf", `{"drafts":[` + draft + `]}`)
-  tab
+  board
 }
 
 test "a crowded chart has room for every letter, and the whole desk is in view" {
   set_time_limit(120s)
-  tab = open_crowded(each([6, 6, 6, 6, 6, 6], [10, 9, 8, 7, 5, 0]))
+  board = crowded_board(each([6, 6, 6, 6, 6, 6], [10, 9, 8, 7, 5, 0]))
+  save = save_of(drafts: [draft_for(tape_name("midnight", 1), json.encode(board))])
+  tab = open_with(save, "/?show=midnight&tape=1")
   (width, height) = each((1366, 768), (1280, 585), (390, 800))
   tab.resize(width, height)
   expect tab.count(css(".ruling")) == 69 and tab.texts(css(".note")) == ["A"]

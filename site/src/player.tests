@@ -1,6 +1,6 @@
 // What a player does and sees, for the page tests to share. Weeks count from 1 here, as on the
 // page.
-import test_tabs { BrowserTab, css, open_tab }
+import test_tabs { BrowserTab, css }
 
 // The answer to the first Breakfast tape. Each word is a week, from number one down.
 pub const first_answer = "DBFE BEDF BEDA BDEC BEDC BDEC"
@@ -61,10 +61,3 @@ pub fn drawn(tab: BrowserTab) -> Text {
 }
 
 pub fn coach(tab: BrowserTab) -> Text { tab.texts(css(".coach p")).join("") }
-
-// Follows a link to a tape that has been restored already, so that its answer is drawn.
-pub fn open_restored(show: Str, number: Int) -> BrowserTab {
-  tab = open_tab("/?show={show}&tape={number}")
-  tab.store(:local, "shelf", `{"restored":[{"show":"` + show + `","number":` + "{number}" + `}]}`)
-  tab
-}

@@ -2,8 +2,13 @@
 import test_tabs { BrowserTab, css, open_tab }
 import ./player { coach, drawn, fill_in }
 import ./samples { a, b, c, d, g, board_from, mark, ruled_in, ruled_out, small_chart, strike }
+import ./saves { draft_for, open_with, save_of, store_save, tape_name }
 
 with test_tabs
+
+fn breakfast_draft(number: Int, board: Str) -> Text {
+  draft_for(tape_name("breakfast", number), board)
+}
 
 // The parts of a save that a player could lose. Each has a 1 in it, for a Damage to spoil.
 table Entry     | saved_as: Str {
@@ -15,8 +20,14 @@ table Entry     | saved_as: Str {
   restored_tape | `{"show":"midnight","number":1}`
 }
 
-const whole_save: Text = `{"recent":[recent_tape],"restored":[restored_tape],"drafts":[other_draft,`
-  + `{"tape":{"show":"breakfast","number":2},"board":{"records":[first_record,second_record],"notes":[pencil_note]}}]}`
+const whole_save = save_of(
+  recent: ["recent_tape"],
+  drafts: [
+    "other_draft",
+    breakfast_draft(2, `{"records":[first_record,second_record],"notes":[pencil_note]}`),
+  ],
+  restored: ["restored_tape"],
+)
 
 type Damage = too_large | negative | fraction | null | quoted | nested
 
@@ -55,8 +66,7 @@ test "a save loses just the entries that are damaged" (damages: [Damage?; 6]) {
     save = save.replace(entry.name, damaged(entry.saved_as, damages[Int(entry)]))
   }
 
-  tab = open_tab("/?show=breakfast&tape=3")
-  tab.store(:local, "shelf", save)
+  tab = open_with(save, "/?show=breakfast&tape=3")
   fill_in(tab, "A...")
   tab.click("Previous tape")
   for entry in Entry.all { expect is_shown(tab, entry) == (damages[Int(entry)] is none) }
@@ -64,11 +74,11 @@ test "a save loses just the entries that are damaged" (damages: [Damage?; 6]) {
 
 // A save that has `name` before an intact tape, in each of the three places where tapes are named.
 fn save_naming(name: Str, other: Tape) -> Text {
-  drafts = json.fill(`[{"tape":"NAME","board":{}},{"tape":?,"board":?}]`, other, board_from("AB"))
-  tapes = `"NAME",` + json.encode(other)
-  (`{"recent":[` + tapes + `],"drafts":` + drafts + `,"restored":[` + tapes + `]}`).replace(
-    `"NAME"`,
-    name,
+  intact = json.encode(other)
+  save_of(
+    recent: [name, intact],
+    drafts: [draft_for(name, `{}`), draft_for(intact, json.encode(board_from("AB")))],
+    restored: [name, intact],
   )
 }
 
@@ -126,17 +136,14 @@ test "a copy of a damaged save is kept when the next move replaces it" {
     (`{"restored":[{"numb`, "shelf.unread"),
   )
 
-  tab = open_tab("/")
-  tab.store(:local, "shelf", save)
+  tab = open_with(save)
   fill_in(tab, "AB..")
   expect drawn(tab).starts_with("AB..") and tab.stored(:local, copy_key) == save
 }
 
 // The board that's loaded for the small chart, from a save that has this draft.
 fn loaded(board: Str) -> Board? {
-  (try Shelf.read(
-    `{"drafts":[{"tape":{"show":"breakfast","number":1},"board":` + board + `}]}`
-  )).board_for(Tape {}, small_chart())
+  Shelf.read(save_of(drafts: [breakfast_draft(1, board)]))?.board_for(Tape {}, small_chart())
 }
 
 test "an undamaged save is read the same, whether whole or an entry at a time" (tapes: List<Tape>) {
@@ -176,13 +183,10 @@ test "a finished chart has no rulings, even if it was saved with some" {
   expect loaded(json.encode(board_from(answer, [ruled_out(a, 0)]))) == board_from(answer)
 }
 
+const unreadable_board = `{"records":[{"cell":{"week":9,"position":1},"song":0}]}`
+
 test "a damaged save gives an empty chart that can be played" {
-  tab = open_tab("/")
-  tab.store(
-    :local,
-    "shelf",
-    `{"drafts":[{"tape":{"show":"breakfast","number":1},"board":{"records":[{"cell":{"week":9,"position":1},"song":0}]}}]}`,
-  )
+  tab = open_with(save_of(drafts: [breakfast_draft(1, unreadable_board)]))
   tab.reload()
   fill_in(tab, ".B..")
   expect drawn(tab) == ".B.. .... .... .... .... ...."
@@ -190,17 +194,12 @@ test "a damaged save gives an empty chart that can be played" {
 
 // Opens Breakfast tape 1 from a save that has these marks, and a record on tape 2 as well.
 fn open_saved(records: List<Mark>, notes: List<Mark>) -> BrowserTab {
-  text = `{"recent":[],"drafts":[{"tape":{"show":"breakfast","number":1},`
-    + `"board":{"records":RECORDS,"notes":NOTES,"rulings":[]}},`
-    + `{"tape":{"show":"breakfast","number":2},`
-    + `"board":{"records":[{"cell":{"week":0,"position":1},"song":2}],"notes":[],"rulings":[]}}],`
-    + `"restored":[]}`
-  tab = open_tab("/")
-  tab.store(
-    :local,
-    "shelf",
-    text.replace("RECORDS", json.encode(records)).replace("NOTES", json.encode(notes)),
-  )
+  drafts: List<Text> = [
+    breakfast_draft(1, json.fill(`{"records":?,"notes":?,"rulings":[]}`, records, notes)),
+    breakfast_draft(2, json.encode(board_from("C"))),
+  ]
+
+  tab = open_with(save_of(recent: [], drafts: drafts, restored: []))
   tab.reload()
   tab
 }
@@ -217,14 +216,12 @@ test "a saved mark that's outside its show is dropped, and the rest of the save 
 }
 
 test "a record that can't be read costs no other tape its work" {
-  tab = open_tab("/")
-  tab.store(
-    :local,
-    "shelf",
-    `{"restored":[{"show":"breakfast","number":5}],"drafts":[`
-      + `{"tape":{"show":"breakfast","number":1},"board":{"records":[{"cell":{"week":0,"position":1},"song":3}]}},`
-      + `{"tape":{"show":"breakfast","number":2},"board":{"records":[{"cell":{"week":9,"position":1},"song":0}]}}]}`,
-  )
+  drafts: List<Text> = [
+    breakfast_draft(1, `{"records":[{"cell":{"week":0,"position":1},"song":3}]}`),
+    breakfast_draft(2, unreadable_board),
+  ]
+
+  tab = open_with(save_of(drafts: drafts, restored: [tape_name("breakfast", 5)]))
   tab.reload()
   expect drawn(tab).starts_with("D...") and tab.is_visible("easy · 1 done")
 }
@@ -253,12 +250,7 @@ test "a mark that's saved twice counts once" {
 }
 
 test "a tape that's saved twice as restored counts once" {
-  tab = open_tab("/")
-  tab.store(
-    :local,
-    "shelf",
-    `{"restored":[{"show":"breakfast","number":2},{"show":"breakfast","number":2}]}`,
-  )
+  tab = open_with(save_of(restored: [tape_name("breakfast", 2), tape_name("breakfast", 2)]))
   expect tab.texts(css(".dial small")) == ["easy · 1 done", "medium", "hard"]
 }
 
@@ -268,7 +260,7 @@ test "a draft whose number can't be read is dropped, and doesn't take the place 
   tab.visit("/?show=midnight&tape=1")
   fill_in(tab, "IA")
   save = tab.stored(:local, "shelf") else panic("the moves were saved")
-  tab.store(:local, "shelf", save.replace(`"number":12`, `"numbet":12`))
+  store_save(tab, save.replace(`"number":12`, `"numbet":12`))
   tab.reload()
   expect drawn(tab) == "IA.... ...... ...... ...... ...... ......"
   fill_in(tab, ". B")
@@ -279,14 +271,8 @@ test "a draft whose number can't be read is dropped, and doesn't take the place 
 }
 
 test "a restored tape whose show or number can't be read gives away no tape's answer" {
-  tab = open_tab("/")
-  tab.store(
-    :local,
-    "shelf",
-    `{"restored":[{"show":"midnight","numbet":12},{"shov":"midnight","number":12},`
-      + `{"show":"drivetime","number":4}]}`,
-  )
-
+  unreadable: List<Text> = [`{"show":"midnight","numbet":12}`, `{"shov":"midnight","number":12}`]
+  tab = open_with(save_of(restored: unreadable + [tape_name("drivetime", 4)]))
   for (show, number) in [("midnight", 1), ("midnight", 12), ("breakfast", 1), ("breakfast", 12)] {
     tab.visit("/?show={show}&tape={number}")
     expect tab.count(css(".placed")) == 0

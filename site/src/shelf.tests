@@ -1,6 +1,7 @@
 // Choosing a tape, and keeping its chart across reloads and tabs.
 import test_tabs { css, open_tab, wait }
-import ./player { coach, drawn, fill_in, first_answer, open_restored }
+import ./player { coach, drawn, fill_in, first_answer }
+import ./saves { open_restored }
 
 with test_tabs
 

@@ -1,7 +1,8 @@
 import test_tabs { BrowserTab, css, open_blank_tab, open_tab, wait }
-import ./player { drawn, fill_in, first_answer, open_restored, rule, square }
+import ./player { drawn, fill_in, first_answer, rule, square }
 import ./lines { Move }
 import ./samples { a, chart_from }
+import ./saves { open_restored, open_with, save_of, store_save, tape_name }
 import ./singles { Single }
 
 with test_tabs
@@ -141,8 +142,7 @@ test "the line and the mark don't follow the player to a tape that hasn't been p
 }
 
 test "the tune counts down each week, and stops at its end or when the chart is cleared" {
-  tab = open_tab("/")
-  tab.store(:local, "shelf", `{"restored":[{"show":"breakfast","number":1}]}`)
+  tab = open_with(save_of(restored: [tape_name("breakfast", 1)]))
   tab.click("Hear the chart")
   expect tab.attribute(css(".sounding"), "id") == "cell-1-4"
   wait(1500ms)
@@ -219,7 +219,7 @@ test "the longest sign-off comes into view from either end of the transcript, an
   tab.add_touch_screen()
   tab.resize(width, height)
   tab.visit("/?show=midnight&tape=232")
-  tab.store(:local, "shelf", `{"restored":[{"show":"midnight","number":232}]}`)
+  store_save(tab, save_of(restored: [tape_name("midnight", 232)]))
   tab.click("Start over")
   tab.click("Clear the chart")
   for distance in [5000.0, -5000.0] {

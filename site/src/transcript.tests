@@ -1,9 +1,10 @@
 import test_tabs { css, open_tab }
 import ./listener { understand }
 import ./maker { make_puzzle }
-import ./player { coach, drawn, fill_in, open_restored, pick_up, square }
+import ./player { coach, drawn, fill_in, pick_up, square }
 import ./remarks { Remark }
 import ./samples { chart_from }
+import ./saves { open_restored }
 import ./tapes { Show, Tape }
 
 with test_tabs
