@@ -2,6 +2,7 @@
 import test_tabs { css, open_tab, wait }
 import ./player { fill_in }
 import ./saves { open_restored }
+import ./sight { is_readable }
 
 with test_tabs
 
@@ -21,9 +22,7 @@ test "the largest chart fits a small phone, and a hint's remark isn't hidden beh
   tab.click("Hint")
   wait(1s)
   expect not tab.overflows_horizontally(css("html"))
-  desk = tab.bounding_box(css(".desk"))
-  remark = tab.bounding_box(css(".cited"))
-  expect desk.y + desk.height <= remark.y and remark.y + remark.height <= 660.0
+  expect is_readable(tab, tab.bounding_box(css(".cited")), 660)
 }
 
 test "Tab brings each of the transcript's controls out from behind the chart" {
@@ -40,8 +39,7 @@ test "Tab brings each of the transcript's controls out from behind the chart" {
       tab.scroll_by(css(".coach"), 0.0, F64(distance))
       tab.press("tab")
       wait(1s)
-      (desk, focused) = (tab.bounding_box(css(".desk")), tab.bounding_box(css(".pages :focus")))
-      expect desk.y + desk.height <= focused.y < F64(height)
+      expect is_readable(tab, tab.bounding_box(css(".pages :focus")), height)
     }
   }
 }

@@ -1,6 +1,7 @@
 import random
-import test_tabs { BoundingBox, BrowserTab, css, open_tab, wait }
+import test_tabs { BrowserTab, css, open_tab, wait }
 import ./player { coach, drawn, fill_in, first_answer, pick_up, rule, square, strike }
+import ./sight { is_in_view, is_readable }
 import ./tapes { Show }
 
 with test_tabs
@@ -274,11 +275,6 @@ test "a broken remark that's out of sight can be brought into view" {
   expect tab.bounding_box(css(".broken")).y < 680.0
 }
 
-// Whether all of a box is between the top and the bottom of the window.
-fn is_in_view(box: BoundingBox, height: Int) -> Bool {
-  0.0 <= box.y.round() and (box.y + box.height).round() <= F64(height)
-}
-
 // Whether the remark is quoted in the window, or shows in the transcript, clear of the chart.
 fn shows_remark(tab: BrowserTab, height: Int) -> Bool {
   // A quote that's only for a screen reader is a few pixels wide.
@@ -287,12 +283,7 @@ fn shows_remark(tab: BrowserTab, height: Int) -> Bool {
     return announced(tab).ends_with(highlighted(tab)) and is_in_view(quote, height)
   }
 
-  (desk, pages) = (tab.bounding_box(css(".desk")), tab.bounding_box(css(".pages")))
-  remark = tab.bounding_box(css(".cited p"))
-  is_in_view(remark, height)
-    and (desk.x + desk.width <= remark.x or desk.y + desk.height <= remark.y)
-    and pages.y <= remark.y
-    and remark.y + remark.height <= pages.y + pages.height
+  is_readable(tab, tab.bounding_box(css(".cited p")), height)
 }
 
 // Whether the hint's words, its button and the words of any remark that it rests on are in view.

@@ -4,6 +4,7 @@ import ./board { Board }
 import ./player { coach, drawn, fill_in, square }
 import ./samples { a, board_from, mark, ruled_in, ruled_out }
 import ./saves { draft_for, open_restored, open_with, save_of, tape_name }
+import ./sight { is_in_view }
 
 with test_tabs
 
@@ -103,8 +104,7 @@ test "a crowded chart has room for every letter, and the whole desk is in view" 
   expect tab.count(css(".ruling")) == 69 and tab.texts(css(".note")) == ["A"]
   expect not tab.overflows_horizontally(css("html"))
   for part in [".crate", ".chart", ".toolbar", ".coach"] {
-    box = tab.bounding_box(css(part))
-    expect 0.0 <= box.y and box.y + box.height <= F64(height)
+    expect is_in_view(tab.bounding_box(css(part)), height)
   }
 
   var ids: List<Text> = ["cell-1-1"]

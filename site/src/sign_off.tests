@@ -1,8 +1,9 @@
-import test_tabs { BrowserTab, css, open_blank_tab, open_tab, wait }
+import test_tabs { BoundingBox, BrowserTab, css, open_blank_tab, open_tab, wait }
 import ./player { drawn, fill_in, first_answer, rule, square }
 import ./lines { Move }
 import ./samples { a, chart_from }
 import ./saves { open_restored, open_with, save_of, store_save, tape_name }
+import ./sight { is_in_view, is_readable }
 import ./singles { Single }
 
 with test_tabs
@@ -172,23 +173,19 @@ test "in a narrow window, Shift+Tab doesn't leave the focus hidden behind the ch
   wait(1s)
   tab.press("shift+tab")
   wait(1s)
-  desk = tab.bounding_box(css(".desk"))
   expect tab.is_focused("Play another tape")
-  expect tab.bounding_box("Play another tape").y >= desk.y + desk.height
+  expect is_readable(tab, tab.bounding_box("Play another tape"), 700)
 }
 
-// Whether the top of the sign-off and all of the host's words can be seen, and the chart too.
+// From the top of the sign-off to the end of the host's words.
+fn opening(tab: BrowserTab) -> BoundingBox {
+  (card, words) = (tab.bounding_box(css("#sign-off")), tab.bounding_box(css("#sign-off header")))
+  BoundingBox { ..card, height: words.y + words.height - card.y }
+}
+
 fn shows_host_and_chart(tab: BrowserTab, height: Int) -> Bool {
   wait(1s)
-  (desk, pages) = (tab.bounding_box(css(".desk")), tab.bounding_box(css(".pages")))
-  (card, words) = (tab.bounding_box(css("#sign-off")), tab.bounding_box(css("#sign-off header")))
-  chart = tab.bounding_box(css(".chart"))
-  is_beside_desk = desk.x + desk.width <= card.x
-  (is_beside_desk or desk.y + desk.height <= card.y)
-    and max(0.0, pages.y) <= card.y
-    and words.y + words.height <= min(F64(height), pages.y + pages.height)
-    and 0.0 <= chart.y
-    and chart.y + chart.height <= F64(height)
+  is_readable(tab, opening(tab), height) and is_in_view(tab.bounding_box(css(".chart")), height)
 }
 
 test "a chart that's restored by hints is in view with all of the host's words" {
@@ -243,6 +240,5 @@ test "the host's words come into view on a phone that's too short to pin the cha
   tab.resize(740, 360)
   fill_in(tab, first_answer)
   wait(1s)
-  words = tab.bounding_box(css("#sign-off header"))
-  expect 0.0 <= tab.bounding_box(css("#sign-off")).y and words.y + words.height <= 360.0
+  expect is_in_view(opening(tab), 360)
 }
