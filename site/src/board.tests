@@ -2,7 +2,7 @@ import random
 import ./lines { moves_on }
 import ./maker { make_puzzle }
 import ./remarks { Remark }
-import ./samples { a, b, c, board_from, mark, ruled_in, ruled_out, small_chart, spelled, strike }
+import ./samples { a, b, c, board_from, mark, ruled_in, ruled_out, small_chart, spelled, struck }
 import ./tapes { Show, Tape }
 
 const top_two = Shape { positions: 2, songs: 4 }
@@ -30,7 +30,7 @@ test "notes hide while a record makes them pointless, and then come back" {
 }
 
 test "In and Out replace each other, and nothing else" {
-  others: List<Ruling> = [strike(a, 0, 1), ruled_in(a, 1), ruled_in(b, 0)]
+  others: List<Ruling> = [struck(a, 0, 1), ruled_in(a, 1), ruled_in(b, 0)]
   var board = board_from("", others)
   for ruling in [ruled_in(a, 0), ruled_out(a, 0), ruled_out(a, 0), ruled_in(a, 0)] {
     board.make(ruling)
@@ -39,8 +39,8 @@ test "In and Out replace each other, and nothing else" {
 }
 
 test "erasing takes a square's record, and then its notes and strikes" {
-  others: List<Ruling> = [strike(b, 0, 2), strike(b, 1, 1), ruled_out(c, 0)]
-  var board = board_from("A.", others + [strike(b, 0, 1)])
+  others: List<Ruling> = [struck(b, 0, 2), struck(b, 1, 1), ruled_out(c, 0)]
+  var board = board_from("A.", others + [struck(b, 0, 1)])
   board.toggle_note(mark(a, 0, 1))
   board.erase(first_cell)
   expect board.rulings.size == 4 and board.notes_at(first_cell) == [a]
@@ -49,9 +49,9 @@ test "erasing takes a square's record, and then its notes and strikes" {
 }
 
 test "a note hides while a strike or an Out excludes it" {
-  var board = board_from("", [ruled_in(b, 0), strike(b, 0, 2), ruled_out(b, 1)])
+  var board = board_from("", [ruled_in(b, 0), struck(b, 0, 2), ruled_out(b, 1)])
   for song in [a, b] { board.toggle_note(mark(song, 0, 1)) }
-  ruling = each(strike(a, 0, 1), ruled_out(a, 0))
+  ruling = each(struck(a, 0, 1), ruled_out(a, 0))
   board.make(ruling)
   expect board.notes_at(first_cell) == [b]
   board.withdraw(ruling)
@@ -76,7 +76,7 @@ fn weeks_back(weeks: Str, rulings: [Ruling]) -> List<Int> {
 test "an In counts as a record in a comeback, and an Out as a full week" {
   expect weeks_back("A. .. A.", [ruled_out(a, 1)]) == [2]
   expect weeks_back(".. BC .. .. A.", [ruled_in(a, 0), ruled_in(a, 3)]) == [3, 4]
-  expect weeks_back("A. .. A.", [strike(a, 1, 1), strike(a, 1, 2)]) == []
+  expect weeks_back("A. .. A.", [struck(a, 1, 1), struck(a, 1, 2)]) == []
 }
 
 test "a ruling that the records go against makes no comeback, and hides none" {
@@ -93,8 +93,8 @@ test "a strike, an In and an Out each settle a remark that the records leave ope
   ]
   (rulings, verdicts): (List<Ruling>, List<Verdict>) = each(
     ([], [:open, :open]),
-    ([strike(a, 0, 1)], [:broken, :open]),
-    ([ruled_in(a, 0), strike(a, 0, 2)], [:kept, :open]),
+    ([struck(a, 0, 1)], [:broken, :open]),
+    ([ruled_in(a, 0), struck(a, 0, 2)], [:kept, :open]),
     ([ruled_in(a, 0), ruled_out(a, 1)], [:open, :kept]),
     ([ruled_in(a, 1)], [:open, :broken]),
   )
@@ -117,7 +117,7 @@ test "rulings that the records go against change no tick, cross, tail or return"
         board.place(mark(song, week, row + 1))
         ruled.place(mark(song, week, row + 1))
         ruled.make(ruled_out(song, week))
-        ruled.make(strike(song, week, row + 1))
+        ruled.make(struck(song, week, row + 1))
       } else if filled == shape.positions {
         ruled.make(ruled_in(song, week))
       }

@@ -1,7 +1,7 @@
 import random
 import ./maker { make_puzzle }
 import ./samples {
-  a, b, c, d, board_from, mark, ruled_in, ruled_out, small_chart, small_clues, strike,
+  a, b, c, d, board_from, mark, ruled_in, ruled_out, small_chart, small_clues, struck,
 }
 import ./tapes { Show, Tape }
 
@@ -13,9 +13,9 @@ fn hint_for(weeks: Str, rulings: [Ruling] = []) -> Hint? {
 test "a hint cites a remark only when no square can do without one" {
   expect hint_for("") == :square(mark(b, 0, 2), :remark(small_clues()[0]))
   expect hint_for("AB .B AB") == :square(mark(a, 1, 1), :no_return)
-  expect hint_for("AB .B AB", [ruled_in(d, 5), strike(d, 5, 1)])
+  expect hint_for("AB .B AB", [ruled_in(d, 5), struck(d, 5, 1)])
     == :square(mark(d, 5, 2), :board_alone)
-  expect hint_for("", [ruled_out(a, 4), ruled_out(d, 4), strike(b, 4, 1)])
+  expect hint_for("", [ruled_out(a, 4), ruled_out(d, 4), struck(b, 4, 1)])
     == :square(mark(c, 4, 1), :board_alone)
 }
 
@@ -29,7 +29,7 @@ test "a finished board needs no hint" { expect hint_for("AB AB AB BC CB CD") is 
 
 // Whether a glance at the board shows that this song can't be in this square.
 fn is_shut_out(board: Board, song: Song, week: Int, position: Int) -> Bool {
-  board.rulings.has(strike(song, week, position))
+  board.rulings.has(struck(song, week, position))
     or board.rulings.has(ruled_out(song, week))
     or not board.has_room_for(mark(song, week, position))
 }
@@ -89,7 +89,7 @@ test "hints finish a tape, whichever records and rulings the player has got righ
     (song, week) = (rng.below(shape.songs), rng.below(week_count))
     position = 1 + rng.below(shape.positions)
     ruling =
-      [strike(song, week, position), ruled_in(song, week), ruled_out(song, week)][rng.below(3)]
+      [struck(song, week, position), ruled_in(song, week), ruled_out(song, week)][rng.below(3)]
     if ruling.is_right(puzzle.answer) { board.make(ruling) }
   }
 

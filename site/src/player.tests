@@ -1,9 +1,12 @@
-// What a player does and sees, for the page tests to share. Weeks count from 1 here, as on the
-// page.
+// What a player does and sees, for the page tests to share. A week is the number that's on the
+// page, from 1, and not the program's Week, which samples.tests uses.
 import test_tabs { BrowserTab, css }
 
 // The answer to the first Breakfast tape. Each word is a week, from number one down.
 pub const first_answer = "DBFE BEDF BEDA BDEC BEDC BDEC"
+
+// That tape's chart, as `drawn` spells it with no records.
+pub const blank = ".... .... .... .... .... ...."
 
 pub fn square(week: Int, position: Int) -> Text { css("#cell-{week}-{position}") }
 

@@ -1,7 +1,7 @@
 // Reading a save, whether it's whole, old or damaged.
 import test_tabs { BrowserTab, css, open_tab }
 import ./player { coach, drawn, fill_in }
-import ./samples { a, b, c, d, g, board_from, mark, ruled_in, ruled_out, small_chart, strike }
+import ./samples { a, b, c, d, g, board_from, mark, ruled_in, ruled_out, small_chart, struck }
 import ./saves { draft_for, open_with, save_of, store_save, tape_name }
 
 with test_tabs
@@ -150,7 +150,7 @@ test "an undamaged save is read the same, whether whole or an entry at a time" (
   var shelf = Shelf()
   for index, tape in tapes {
     weeks = if index % 2 == 0 { "A. .B" } else { "AB AB AB BC CB CD" }
-    var board = board_from(weeks, [ruled_in(b, 0), strike(a, 1, 1)])
+    var board = board_from(weeks, [ruled_in(b, 0), struck(a, 1, 1)])
     board.toggle_note(mark(a, 2, 1))
     shelf.keep(tape, board, small_chart())
   }
@@ -175,7 +175,7 @@ test "a saved ruling that's damaged, replaced or outside its show is lost, and n
   kept = `{"song":0,"week":1,"kind":"ruled_in"},{"song":1,"week":2,"kind":"ruled_out"},`
     + `{"song":1,"week":0,"kind":{"struck":2}}`
   expect loaded(`{"rulings":[` + lost + "," + kept + `]}`)
-    == board_from("", [ruled_in(a, 1), ruled_out(b, 2), strike(b, 0, 2)])
+    == board_from("", [ruled_in(a, 1), ruled_out(b, 2), struck(b, 0, 2)])
 }
 
 test "a finished chart has no rulings, even if it was saved with some" {

@@ -1,10 +1,10 @@
 // Making rulings on the page, and what follows from them there.
 import test_tabs { BrowserTab, css, open_tab }
-import ./player { coach, drawn, fill_in, first_answer, pick_up, rule, square, strike, tray }
+import ./player { blank, coach, drawn, fill_in, first_answer, pick_up, rule, square, strike, tray }
 
 with test_tabs
 
-const blank = ".... .... .... .... .... ...."
+const dropped_off = "Hankies out. Foam Party Blues has just dropped off the chart."
 
 fn strikes(tab: BrowserTab) -> Text { tab.texts(css(".struck")).join("") }
 
@@ -106,17 +106,16 @@ test "a record that's dropped on a tray is ruled, and dropping it again leaves i
 
 test "an In and an Out tick a remark, and an In replaces an Out in one move" {
   tab = open_tab("/")
-  dropped: List<Text> = ["Hankies out. Foam Party Blues has just dropped off the chart."]
   rule(tab, "F", "in", 2)
   rule(tab, "F", "out", 3)
-  expect tab.texts(css(".kept")) == dropped and tab.count(css(".remark.open")) == 13
+  expect tab.texts(css(".kept")) == [dropped_off] and tab.count(css(".remark.open")) == 13
   rule(tab, "F", "in", 3)
-  expect tab.count(css(".ruled-out")) == 0 and tab.texts(css(".broken")) == dropped
+  expect tab.count(css(".ruled-out")) == 0 and tab.texts(css(".broken")) == [dropped_off]
   tab.click("Undo")
   expect tab.texts(css("#in-3 .ruling")) == [] and tab.texts(css("#out-3 .ruling")) == ["F"]
-  expect tab.texts(css(".kept")) == dropped
+  expect tab.texts(css(".kept")) == [dropped_off]
   tab.click("Redo")
-  expect tab.texts(css(".broken")) == dropped
+  expect tab.texts(css(".broken")) == [dropped_off]
 }
 
 test "an Out gives a record a tail, and a later In or record is a return" {
@@ -190,8 +189,6 @@ test "filling a week without an In song is a clash, which is named along with a 
     == "Arcade Angel is back in week 3, but a song that drops out never returns. "
       + "Your records go against the In for Arcade Angel in week 2."
 }
-
-const dropped_off = "Hankies out. Foam Party Blues has just dropped off the chart."
 
 test "four Ins fill a Top 4 week, for ticks, tails and returns, and the page adds no Out" {
   tab = open_tab("/")

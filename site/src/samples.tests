@@ -1,6 +1,6 @@
 // Charts that are written out by hand, for other tests to share.
 import ./board { Board, Cell, Mark }
-import ./chart { Chart, Runs, Shape, Song, max_songs, off_chart, week_count }
+import ./chart { Chart, Position, Runs, Shape, Song, Week, max_songs, off_chart, week_count }
 import ./clues { Clue }
 import ./remarks { Remark }
 import ./rulings { Ruling }
@@ -65,18 +65,18 @@ pub fn spelled(chart: Chart) -> Text {
   text.trim()
 }
 
-// The week counts from 0, and the position from 1.
-pub fn mark(song: Song, week: Int, position: Int) -> Mark {
+// These make the program's own values, so a week is a Week, which counts from 0.
+pub fn mark(song: Song, week: Week, position: Position) -> Mark {
   Mark { cell: Cell { week, position }, song }
 }
 
-pub fn strike(song: Song, week: Int, position: Int) -> Ruling {
+pub fn struck(song: Song, week: Week, position: Position) -> Ruling {
   mark(song, week, position).strike()
 }
 
-pub fn ruled_in(song: Song, week: Int) -> Ruling { Ruling { song, week, kind: :ruled_in } }
+pub fn ruled_in(song: Song, week: Week) -> Ruling { Ruling { song, week, kind: :ruled_in } }
 
-pub fn ruled_out(song: Song, week: Int) -> Ruling { Ruling { song, week, kind: :ruled_out } }
+pub fn ruled_out(song: Song, week: Week) -> Ruling { Ruling { song, week, kind: :ruled_out } }
 
 // It's spelled as a chart is, with a dot for an empty cell.
 pub fn board_from(weeks: Str, rulings: [Ruling] = []) -> Board {

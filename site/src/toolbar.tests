@@ -1,9 +1,7 @@
 import test_tabs { BrowserTab, css, open_blank_tab, open_tab }
-import ./player { coach, drawn, fill_in, pick_up, rule, square, tray }
+import ./player { blank, coach, drawn, fill_in, pick_up, rule, square, tray }
 
 with test_tabs
-
-const blank = ".... .... .... .... .... ...."
 
 fn first_notes(tab: BrowserTab) -> List<Text> { tab.texts(css("#cell-1-1 .note")) }
 

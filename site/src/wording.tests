@@ -6,21 +6,23 @@ import ./samples { a, b }
 import ./singles { letter_of }
 import ./summers { invent_chart }
 
-// Every way of saying this about A, with letters for titles.
-fn said(news: News) -> Text {
-  lines = List.filled_by(ways_to_say(news).size, variety => {
-    var line = ""
-    for piece in line_for(Remark { song: a, news }, variety) {
-      match piece {
-        :words(words) => line.add(words)
-        :title(song, punctuation) => line.add(letter_of(song) + punctuation)
-      }
-    }
+// A bare letter will do for a title, but for the listener, who'd find it in the host's own words.
+const letters: List<Text> = List.filled_by(max_songs, song => letter_of(song))
+const titles: List<Text> = letters.map(letter => "<{letter}>")
 
-    line
+fn line_of(remark: Remark, variety: Size, names: [Text]) -> Text {
+  pieces = line_for(remark, variety).map(piece => match piece {
+    :words(words) => words
+    :title(song, punctuation) => names[song] + punctuation
   })
 
-  lines.join(" / ")
+  pieces.join("")
+}
+
+// Every way of saying this about A.
+fn said(news: News) -> Text {
+  remark = Remark { song: a, news }
+  List.filled_by(ways_to_say(news).size, variety => line_of(remark, variety, letters)).join(" / ")
 }
 
 test "a move has its direction and its distance" {
@@ -73,17 +75,6 @@ test "only an honor is called biggest or highest, and a line names just its own 
   }
 }
 
-const titles: List<Text> = List.filled_by(max_songs, song => "<{letter_of(song)}>")
-
-fn spoken(remark: Remark, variety: Size) -> Text {
-  pieces = line_for(remark, variety).map(piece => match piece {
-    :words(words) => words
-    :title(song, punctuation) => titles[song] + punctuation
-  })
-
-  pieces.join("")
-}
-
 // All that the host could say of a song, on any chart.
 fn all_news(song: Song) -> List<News> {
   var found = List<News>()
@@ -122,7 +113,7 @@ test "every way of saying every remark means just that remark" {
   for news in all_news(song) {
     remark = Remark { song, news }
     for variety in 0..=ways_to_say(news).size {
-      line = spoken(remark, variety)
+      line = line_of(remark, variety, titles)
       expect (line, understand(line, remark.week(), titles)) == (line, remark)
     }
   }
