@@ -1,11 +1,7 @@
-// The player's own copy of the chart, with its records, its rulings and its pencil notes.
+// The player's own copy of the chart, with its records, its rulings and its pencil notes. What
+// follows from them is worked out in face_value.stet and head_count.stet.
 import json { Json }
-import ./chart {
-  Chart, Place, Position, Shape, Song, Week, max_positions, max_songs, off_chart,
-  one_song_per_position, week_count,
-}
-import ./clues { Clue, Verdict }
-import ./options { Options, Spot }
+import ./chart { Chart, Position, Shape, Song, Week, max_songs, week_count }
 import ./rulings { Kind, Ruling }
 
 pub data Cell { week: Week, position: Position }
@@ -258,247 +254,12 @@ fn are_rivals(mark: Mark, other: Mark) -> Bool {
   mark.cell == other.cell or (mark.song == other.song and mark.cell.week == other.cell.week)
 }
 
-// By the records alone, a song is off the chart only once the week is full without it.
-fn Board.recorded_place(self, shape: Shape, song: Song, week: Week) -> Place? {
-  claim every position: Position { (result == position) == @puts(song, week, position) }
-  claim (result == off_chart) == (@is_week_full(shape, week) and @position_of(song, week) is none)
-  claim every chart: Chart {
-    if chart.shape == shape and @agrees_with(chart) and result is some(place) {
-      chart.place(song, week) == place
-    }
-  }
-
-  if @position_of(song, week) is some(position) { return position }
-  if @is_week_full(shape, week) { off_chart } else { none }
-}
-
-// Whether the records go against this ruling, which then counts for nothing.
-pub fn Board.clashes_with(self, shape: Shape, ruling: Ruling) -> Bool {
-  claim result == match ruling.kind {
-    :struck(position) => @puts(ruling.song, ruling.week, position)
-    :ruled_in =>
-      @is_week_full(shape, ruling.week) and @position_of(ruling.song, ruling.week) is none
-    :ruled_out => @position_of(ruling.song, ruling.week) is not none
-  }
-
-  // It never blames a ruling that could be right along with the records.
-  claim every chart: Chart {
-    if chart.shape == shape and @agrees_with(chart) and ruling.is_right(chart) { not result }
-  }
-
-  @recorded_place(shape, ruling.song, ruling.week) is some(place) and not ruling.kind.allows(place)
-}
-
-fn Board.is_placed_or_in(self, song: Song, week: Week) -> Bool {
-  claim result
-    == ((any position: Position { @puts(song, week, position) })
-      or @songs_ruled(week, :ruled_in).has(song))
-
-  @position_of(song, week) is not none or @rulings.has(Ruling { song, week, kind: :ruled_in })
-}
-
-fn Board.count_placed_or_in(self, week: Week) -> Int {
-  claim result == range_list(0, max_songs).count(song => @is_placed_or_in(song, week))
-
-  var count = 0
-  for song in 0..max_songs {
-    if @is_placed_or_in(song, week) { count += 1 }
-  }
-
-  count
-}
-
-// Whether the other songs that are placed or In exactly fill the week. With too many, there's no
-// telling which In is wrong.
-fn Board.is_crowded_out(self, shape: Shape, song: Song, week: Week) -> Bool {
-  claim every chart: Chart {
-    if chart.shape == shape and @admits(chart) and result { not chart.lists(song, week) }
-  }
-
-  prove every chart: Chart {
-    if chart.shape == shape
-        and @admits(chart)
-        and chart.lists(song, week)
-        and not @is_placed_or_in(song, week) {
-      @count_placed_or_in(week) < shape.positions
-    }
-  } by {
-    leaves_room(self, chart, song, week)
-  }
-
-  not @is_placed_or_in(song, week) and @count_placed_or_in(week) == shape.positions
-}
-
-// If a song is on the chart, the others that are placed or In are too few to fill its week.
-proof fn leaves_room(board: Board, chart: Chart, song: Song, week: Week) {
-  require board.admits(chart) and chart.lists(song, week) and not board.is_placed_or_in(song, week)
-
-  claim board.count_placed_or_in(week) < chart.shape.positions
-
-  songs = range_list(0, max_songs)
-  top = chart.shape.positions
-  prove not board.is_week_full(chart.shape, week)
-  prove every other in songs {
-    if board.is_placed_or_in(other, week) { chart.place(other, week) <= top }
-  }
-
-  // Those songs and this one are all on the chart, which has no more songs than positions.
-  count_differs_at(
-    songs,
-    song,
-    other => other == song or board.is_placed_or_in(other, week),
-    other => board.is_placed_or_in(other, week),
-  )
-  one_song_per_position(chart, week, top)
-}
-
-// A song is known to be off the chart where it's Out, or where the week is full without it, whether
-// of records alone or of records and Ins.
-pub fn Board.known_place(self, shape: Shape, song: Song, week: Week) -> Place? {
-  claim every position: Position { (result == position) == @puts(song, week, position) }
-  claim (result == off_chart)
-    == (@position_of(song, week) is none
-      and (@is_week_full(shape, week)
-        or @rulings.has(Ruling { song, week, kind: :ruled_out })
-        or (not @is_placed_or_in(song, week) and @count_placed_or_in(week) == shape.positions)))
-
-  claim every chart: Chart {
-    if chart.shape == shape and @admits(chart) and result is some(place) {
-      chart.place(song, week) == place
-    }
-  }
-
-  if @recorded_place(shape, song, week) is some(place) { return place }
-  is_out = @rulings.has(Ruling { song, week, kind: :ruled_out })
-  if is_out or @is_crowded_out(shape, song, week) { off_chart } else { none }
-}
-
-// Whether the song is placed that week, or is In and has room to be.
-fn Board.lists(self, shape: Shape, song: Song, week: Week) -> Bool {
-  claim result
-    == (@position_of(song, week) is not none
-      or (@rulings.has(Ruling { song, week, kind: :ruled_in }) and not @is_week_full(shape, week)))
-
-  claim every chart: Chart {
-    if chart.shape == shape and @admits(chart) and result { chart.lists(song, week) }
-  }
-
-  if @recorded_place(shape, song, week) is some(place) { return place != off_chart }
-  @rulings.has(Ruling { song, week, kind: :ruled_in })
-}
-
-pub fn Board.is_week_full(self, shape: Shape, week: Week) -> Bool {
-  claim result == every cell in cells_of(shape) { cell.week != week or @song_at(cell) is not none }
-
-  every position in 1..=shape.positions { @song_at(Cell { week, position }) is not none }
-}
-
-// Whether a record or an In brings this song back after it has dropped out.
-pub fn Board.is_comeback(self, shape: Shape, song: Song, week: Week) -> Bool {
-  // It never blames a board that could still be finished within the rules.
-  claim every chart: Chart {
-    if chart.shape == shape and chart.has_no_return() and @admits(chart) { not result }
-  }
-
-  // It catches just the songs that are on both sides of a week that they're known to have missed.
-  claim result == any earlier: Week, gap: Week {
-    earlier < gap < week
-      and @lists(shape, song, earlier)
-      and @known_place(shape, song, gap) == off_chart
-      and @lists(shape, song, week)
-  }
-
-  prove every earlier: Week, gap: Week {
-    if earlier < gap and @lists(shape, song, earlier) {
-      any before in 0..gap { @lists(shape, song, before) }
-    }
-  }
-
-  @lists(shape, song, week) and any gap in 0..week {
-    @known_place(shape, song, gap) == off_chart
-      and any earlier in 0..gap { @lists(shape, song, earlier) }
-  }
-}
-
-// Each song that's back, in each week that it's back, from the earliest.
-pub fn Board.comebacks(self, shape: Shape) -> List<Spot> {
-  claim every spot: Spot {
-    result.has(spot) == @is_comeback(shape, spot.song, spot.week)
-  }
-
-  var spots = List<Spot>()
-  for week in 0..week_count {
-    for song in 0..max_songs {
-      invariant every spot: Spot {
-        spots.has(spot)
-          == (@is_comeback(shape, spot.song, spot.week)
-            and (spot.week < week or (spot.week == week and spot.song < song)))
-      }
-
-      if @is_comeback(shape, song, week) { spots.push(Spot { song, week }) }
-    }
-  }
-
-  spots
-}
-
 pub fn Mark.is_right(self, chart: Chart) -> Bool {
   chart.place(@song, @cell.week) == @cell.position
 }
 
 pub spec fn Board.agrees_with(self, chart: Chart) -> Bool {
   every record in @records { record.is_right(chart) }
-}
-
-// Whether the chart fits the records, and the rulings that they don't go against.
-pub spec fn Board.admits(self, chart: Chart) -> Bool {
-  @agrees_with(chart)
-    and every ruling in @rulings { @clashes_with(chart.shape, ruling) or ruling.is_right(chart) }
-}
-
-// What the records and rulings leave possible at a glance, with no reasoning from the remarks.
-pub fn Board.options(self, shape: Shape) -> Options {
-  claim every chart: Chart {
-    if chart.shape == shape and @admits(chart) { result.admits(chart) }
-  }
-
-  var options = Options(shape)
-  for record in @records {
-    options.award(Spot { song: record.song, week: record.cell.week }, record.cell.position)
-  }
-
-  for ruling in @rulings {
-    if not @clashes_with(shape, ruling) { ruling.narrow(edit options) }
-  }
-
-  options
-}
-
-// How each remark stands. Any verdict but open holds however the board is finished, even if a song
-// returns, since reasoning from that rule is left to the player.
-pub fn Board.verdicts(self, shape: Shape, clues: [Clue]) -> List<Verdict> {
-  claim result.size == clues.size
-  claim every chart: Chart {
-    every index, clue in clues {
-      if chart.shape == shape and @admits(chart) and result[index] != :open {
-        clue.remark.is_true_of(chart) == (result[index] == :kept)
-      }
-    }
-  }
-
-  // Hints start from the same options, but don't count a week's Ins.
-  var options = @options(shape)
-  for song in 0..shape.songs {
-    invariant every chart: Chart {
-      if chart.shape == shape and @admits(chart) { options.admits(chart) }
-    }
-
-    for week in 0..week_count {
-      if @is_crowded_out(shape, song, week) { options.settle(Spot { song, week }, off_chart) }
-    }
-  }
-
-  clues.map(clue => clue.verdict(options))
 }
 
 // Whether the board is this chart, in full.

@@ -4,6 +4,9 @@ import widgets/dialog
 import ./board { Board, Cell, Mark }
 import ./chart { Song, Week }
 import ./climbs { climbs_to_salute }
+import ./comebacks { comebacks_on }
+import ./face_value
+import ./head_count
 import ./hints { Hint, find_hint }
 import ./maker { make_puzzle }
 import ./rulings { Kind, Ruling }
@@ -38,9 +41,9 @@ pub live shape = @puzzle.shape()
 pub live singles = singles_on(@tape)
 
 pub live board = shelf.board_for(@puzzle.answer)
-pub live verdicts = @board.verdicts(@shape, @puzzle.clues)
-pub live comebacks = @board.comebacks(@shape)
-pub live clashes = @board.rulings.filter(ruling => @board.clashes_with(@shape, ruling))
+pub live verdicts = head_count.verdicts_on(@board, @shape, @puzzle.clues)
+pub live comebacks = comebacks_on(@board, @shape)
+pub live clashes = @board.rulings.filter(ruling => face_value.is_clash(@board, @shape, ruling))
 pub live is_solved = @board.shows(@puzzle.answer)
 pub live saluted = climbs_to_salute(@board, @puzzle.answer)
 

@@ -1,7 +1,9 @@
-// Finds what a stuck player should look at next.
+// Finds what a stuck player should look at next. It reads the board at face value, so a hint
+// doesn't count a week's Ins.
 import ./board { Board, Cell, Mark, cells_of }
 import ./chart { Chart, Shape, Song, max_songs, off_chart, week_count }
 import ./clues { Clue }
+import ./face_value
 import ./options { Options, Spot }
 import ./puzzle { Puzzle }
 import ./remarks { Remark }
@@ -113,7 +115,7 @@ spec fn Basis.is_on(self, puzzle: Puzzle) -> Bool {
 
 // Whether a player who knows just this and their own board has to think this chart possible.
 spec fn Basis.allows(self, chart: Chart, board: Board, shape: Shape) -> Bool {
-  chart.shape == shape and board.admits(chart) and match self {
+  chart.shape == shape and face_value.admits(board, chart) and match self {
     :board_alone => true
     :no_return => chart.has_no_return()
     :remark(clue) => clue.remark.is_true_of(chart)
@@ -141,7 +143,7 @@ fn Basis.options(self, board: Board, shape: Shape) -> Options {
     if @allows(chart, board, shape) { result.admits(chart) }
   }
 
-  var options = board.options(shape)
+  var options = face_value.options_on(board, shape)
   loop {
     before = options
     if self is :no_return { use_no_return(edit options, shape) }
@@ -171,7 +173,7 @@ fn next_record(board: Board, shape: Shape, basis: Basis) -> Mark? {
 fn most_telling(board: Board, shape: Shape, bases: [Basis]) -> (Song, Basis)? {
   claim if result is some((_, basis)) { bases.has(basis) }
 
-  plain = board.options(shape)
+  plain = face_value.options_on(board, shape)
   var best: (Song, Basis)? = none, most = 0
   for basis in bases {
     options = basis.options(board, shape)
@@ -203,7 +205,7 @@ fn next_rulings(board: Board, shape: Shape, basis: Basis, song: Song) -> List<Ru
     }
   }
 
-  (plain, options) = (board.options(shape), basis.options(board, shape))
+  (plain, options) = (face_value.options_on(board, shape), basis.options(board, shape))
   var rulings = List<Ruling>()
   for week in 0..week_count {
     spot = Spot { song, week }
@@ -229,7 +231,7 @@ fn next_rulings(board: Board, shape: Shape, basis: Basis, song: Song) -> List<Ru
 
 // Whether the board leaves no other song for the record's square.
 pub fn is_last_song(board: Board, shape: Shape, record: Mark) -> Bool {
-  options = board.options(shape)
+  options = face_value.options_on(board, shape)
   every song in 0..max_songs {
     song == record.song
       or not options.allows(Spot { song, week: record.cell.week }, record.cell.position)

@@ -1,6 +1,8 @@
 // The lines that join a song's settled positions. They're drawn on a grid of 100 by 100 cells.
 import ./board { Board }
 import ./chart { Chart, LaterWeek, Place, Position, Shape, Song, off_chart, week_count }
+import ./face_value { admits }
+import ./head_count
 
 pub const cell_size = 100
 
@@ -20,7 +22,7 @@ pub fn moves_on(board: Board, shape: Shape) -> List<Move> {
   // Even a tail is right, however the board is finished.
   claim every chart: Chart {
     every move in result {
-      if chart.shape == shape and board.admits(chart) {
+      if chart.shape == shape and admits(board, chart) {
         move.from == chart.place(move.song, move.week - 1)
           and move.to == chart.place(move.song, move.week)
       }
@@ -32,8 +34,8 @@ pub fn moves_on(board: Board, shape: Shape) -> List<Move> {
     for week in 1..week_count {
       invariant every done in 0..song { are_joined(board, shape, done, week_count, moves) }
 
-      from = board.known_place(shape, song, week - 1) else continue
-      to = board.known_place(shape, song, week) else continue
+      from = head_count.place_of(board, shape, song, week - 1) else continue
+      to = head_count.place_of(board, shape, song, week) else continue
       if min(from, to) < off_chart { moves.push(Move { song, week, from, to }) }
     }
   }
@@ -46,8 +48,8 @@ spec fn are_joined(board: Board, shape: Shape, song: Song, weeks: Int, moves: [M
   every week: LaterWeek, from: Place, to: Place {
     if week < weeks
         and (from != off_chart or to != off_chart)
-        and board.known_place(shape, song, week - 1) == from
-        and board.known_place(shape, song, week) == to {
+        and head_count.place_of(board, shape, song, week - 1) == from
+        and head_count.place_of(board, shape, song, week) == to {
       moves.has(Move { song, week, from, to })
     }
   }
