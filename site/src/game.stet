@@ -19,21 +19,29 @@ pub type Tool = pen | pencil | strike | eraser
 // What the player can choose on the chart. Each week has a tray for its Ins, and one for its Outs.
 pub type Target = square(cell: Cell) | tray(week: Week, kind: Kind)
 
+// All that the coach remembers. It's about the records and rulings as they stand, so it starts
+// afresh when one of them changes, and with each new hint.
+data Coaching {
+  hint: Hint? = none,
+  // The rulings that a hint has just made.
+  revealed: List<Ruling> = [],
+  // Why the player's last try did nothing.
+  notice: Text? = none,
+}
+
 // The record that the player has picked up.
 pub var held: Song? = none
 var is_dragging = false
 pub var tool = Tool.pen
-pub var hint: Hint? = none
 pub var history = undo.History<Board>.new()
+var coaching = Coaching {}
 
-// The rulings that a hint has just made.
-pub var revealed: List<Ruling> = []
-
-// The tape and the chart that the history, the hint and the notice are about.
+// The tape and the chart that the history and the coaching are about.
 var last_seen: (Tape, Board)? = none
 
-// Why the player's last try did nothing.
-pub var notice: Text? = none
+pub live hint = @coaching.hint
+pub live revealed = @coaching.revealed
+pub live notice = @coaching.notice
 
 pub live tape = shelf.tape
 pub live puzzle = make_puzzle(@tape)
@@ -64,9 +72,7 @@ task forget_moves {
   if @last_seen == (@tape, @board) { return }
   @last_seen = (@tape, @board)
   @history.clear()
-  @hint = none
-  @revealed = []
-  @notice = none
+  @coaching = Coaching {}
 }
 
 pub fn title_of(song: Song) -> Text { @singles[song].title }
@@ -77,7 +83,7 @@ pub fn toggle_held(song: Song) {
 
 pub fn pick_up(song: Song) {
   @held = song
-  @notice = none
+  @coaching.notice = none
   if @tool == :eraser { @tool = :pen }
 }
 
@@ -103,7 +109,7 @@ pub fn drop_on(target: Target) {
 
 pub fn choose(tool: Tool) {
   @tool = tool
-  @notice = none
+  @coaching.notice = none
 }
 
 // With an empty hand, or on a restored chart, a click picks up the cell's record.
@@ -111,7 +117,7 @@ pub fn click(tool: Tool, target: Target) {
   if @is_solved or (@held is none and tool != :eraser) {
     if target is :square(cell) and @board.song_at(cell) is some(song) { return toggle_held(song) }
     if not @is_solved {
-      @notice = "Pick up a record first, from the row above the chart."
+      @coaching.notice = "Pick up a record first, from the row above the chart."
     }
 
     return
@@ -145,7 +151,7 @@ fn toggle_note(note: Mark) {
   }
 
   (title, week) = (title_of(note.song), note.cell.week + 1)
-  @notice = if @board.song_at(note.cell) is not none {
+  @coaching.notice = if @board.song_at(note.cell) is not none {
     "Pencil notes go in empty squares."
   } else if not @board.has_room_for(note) {
     "{title} already has a position in week {week}."
@@ -159,7 +165,7 @@ fn toggle_note(note: Mark) {
 // Under another song's record, a strike would come and go unseen.
 fn toggle_strike(mark: Mark) {
   if @board.song_at(mark.cell) is some(song) and song != mark.song {
-    @notice = "That square already has {title_of(song)}."
+    @coaching.notice = "That square already has {title_of(song)}."
   } else {
     toggle_ruling(mark.strike())
   }
@@ -170,9 +176,7 @@ fn toggle_ruling(ruling: Ruling) {
 }
 
 pub fn ask_for_hint() {
-  @hint = find_hint(@puzzle, @board)
-  @revealed = []
-  @notice = none
+  @coaching = Coaching { hint: find_hint(@puzzle, @board) }
   if @hint is none { return }
 
   // In a window with no room for all of these, the later ones win, and the coach quotes the remark.
@@ -184,7 +188,7 @@ pub fn ask_for_hint() {
 pub fn follow_hint() {
   followed = copy @hint else return
   change(it => followed.apply_to(edit it))
-  if followed is :rulings(_, rulings, _) { @revealed = rulings }
+  if followed is :rulings(_, rulings, _) { @coaching.revealed = rulings }
 }
 
 pub action start_over() {
@@ -211,13 +215,13 @@ fn replace_board(alter: fn(edit Board)) {
   alter(edit altered)
 
   // A hint stays up while the player thinks it through in pencil.
-  if altered.records != @board.records or altered.rulings != @board.rulings {
-    @hint = none
-    @revealed = []
+  if altered.records == @board.records and altered.rulings == @board.rulings {
+    @coaching.notice = none
+  } else {
+    @coaching = Coaching {}
   }
 
   shelf.save(altered, @puzzle.answer)
   @last_seen = (@tape, @board)
   if @is_solved { @held = none }
-  @notice = none
 }
