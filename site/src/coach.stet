@@ -4,10 +4,11 @@ import ./game
 import ./hints { Hint, is_last_song }
 import ./lessons { lesson_from }
 import ./rulings { Ruling }
+import ./tools { Refusal }
 import ./wording { heading_of, line_for }
 
 pub view Coach() {
-  live hint = if game.notice is none { game.hint } else { none }
+  live hint = if game.refusal is none { game.hint } else { none }
 
   <div id="coach" class="coach">
     <div role="status">
@@ -79,8 +80,22 @@ fn ruling_name(ruling: Ruling) -> Text {
   }
 }
 
+fn excuse(refusal: Refusal) -> Text {
+  match refusal {
+    :empty_hand => "Pick up a record first, from the row above the chart."
+    :note_on_record => "Pencil notes go in empty squares."
+    :note_for_placed_song(note) =>
+      "{game.title_of(note.song)} already has a position in week {note.cell.week + 1}."
+    :note_on_strike(note) =>
+      "You've struck {game.title_of(note.song)} from {square_name(note.cell)}."
+    :note_in_out_week(note) =>
+      "You've ruled {game.title_of(note.song)} Out for week {note.cell.week + 1}."
+    :strike_under_record(song) => "That square already has {game.title_of(song)}."
+  }
+}
+
 fn trouble() -> Text? {
-  if game.notice is not none { return game.notice }
+  if game.refusal is some(refusal) { return excuse(refusal) }
   var warnings = List<Text>()
   if game.comebacks.first() is some(spot) {
     warnings.push(
@@ -105,9 +120,9 @@ fn trouble() -> Text? {
 fn advice() -> Text {
   if game.is_solved { return "The chart is restored!" }
   match (game.tool, game.held) {
-    (:eraser, _) => "Choose a square to clear."
+    (:erase, _) => "Choose a square to clear."
     (_, none) => "Read what the host said. Then pick up a record, and put it on the chart."
-    (:pen, some(song)) =>
+    (:place, some(song)) =>
       "Choose a square for {game.title_of(song)}. Choose it again to lift the record off."
     (:pencil, some(song)) => "Pencil in each square where {game.title_of(song)} might be."
     (:strike, some(song)) => "Strike {game.title_of(song)} from each square where it can't be, or rule it In or Out for a week."

@@ -3,12 +3,13 @@ import ./artwork { Record }
 import ./board { Cell, Mark }
 import ./chart { Song, week_count }
 import ./countdown
-import ./game { Target }
+import ./game
 import ./keyboard
 import ./lines { cell_size, moves_on }
 import ./options { Spot }
-import ./rulings { Kind, Ruling }
+import ./rulings { Ruling }
 import ./singles { letter_of }
+import ./tools { Target, Tray }
 
 pub view Grid() {
   // The Tab key stops at just one square or tray, and the arrow keys reach the rest.
@@ -43,8 +44,8 @@ pub view Grid() {
         </div>
       }
       if not game.is_solved {
-        <Trays label="In" kind={:ruled_in} tab_stop={edit @tab_stop}/>
-        <Trays label="Out" kind={:ruled_out} tab_stop={edit @tab_stop}/>
+        <Trays tray={:ins} tab_stop={edit @tab_stop}/>
+        <Trays tray={:outs} tab_stop={edit @tab_stop}/>
       }
     </div>
   </div>
@@ -82,7 +83,7 @@ view Control(target: Target, edit tab_stop: Target, children: view(), ...button)
     tabindex={if @tab_stop == target { 0 } else { -1 }}
     on.focus={@tab_stop = target}
     on.keydown={keyboard.press_in(target, event)}
-    on.click={game.click(game.tool, target)}
+    on.click={game.use(:click, game.tool, target)}
     on.dragover.prevent={}
     on.drop.prevent={game.drop_on(target)}
     ...
@@ -104,7 +105,7 @@ view Square(cell: Cell, edit tab_stop: Target) {
     class.sounding={countdown.sounding == cell}
     class.wrong={@song is some(song) and game.comebacks.has(Spot { song, week: cell.week })}
     aria-label="Week {cell.week + 1}, number {cell.position}: {contents(cell)}"
-    on.contextmenu.prevent={game.click(:pencil, :square(cell))}
+    on.contextmenu.prevent={game.use(:click, :pencil, :square(cell))}
   >
     if @song is some(song) {
       <span key={song} class="placed song-{song}" class.held={game.held == song}>
@@ -114,7 +115,7 @@ view Square(cell: Cell, edit tab_stop: Target) {
       if @strikes.has(song) { <Letter ruling={Mark { cell, song }.strike()}/> }
     } else if @notes.is_empty() and @strikes.is_empty() {
       <span class="socket">
-        if game.tool == :pen and game.held is some(held) {
+        if game.tool == :place and game.held is some(held) {
           <Record song={held} class="preview song-{held}"/>
         }
       </span>
@@ -129,21 +130,22 @@ view Square(cell: Cell, edit tab_stop: Target) {
   </Control>
 }
 
-view Trays(label: Str, kind: Kind, edit tab_stop: Target) {
+view Trays(tray: Tray, edit tab_stop: Target) {
   <div role="row" class="trays">
-    <span role="gridcell" class="label">{label}</span>
+    <span role="gridcell" class="label">{tray.label}</span>
     for week in 0..week_count {
-      rulings = game.board.songs_ruled(week, kind).map(song => Ruling { song, week, kind })
+      rulings =
+        game.board.songs_ruled(week, tray.kind).map(song => Ruling { song, week, kind: tray.kind })
       <div role="gridcell">
         <Control
-          target={:tray(week, kind)}
+          target={:tray(week, tray)}
           tab_stop={edit @tab_stop}
           class="plain tray"
           class.crowded={rulings.size > 4}
           style.--count={rulings.size}
           class.hinted={game.hint is some(:wrong_ruling(wrong)) and rulings.has(wrong)}
           class.wrong={rulings.any(ruling => fault_in(ruling) is not none)}
-          aria-label="Week {week + 1}, {label}: {spoken(rulings)}"
+          aria-label="Week {week + 1}, {tray.label}: {spoken(rulings)}"
         >
           for ruling in rulings key ruling.song { <Letter ruling={ruling}/> }
         </Control>

@@ -2,8 +2,9 @@
 import widgets/shortcuts
 import ./board { Cell }
 import ./chart { Song, Week, week_count }
-import ./game { Target }
+import ./game
 import ./singles { letter_of }
+import ./tools { Target }
 
 pub type Command = pencil | strike | hint | undo | redo
 
@@ -21,8 +22,8 @@ pub fn press_anywhere(event: KeyEvent) {
   if is_unwanted_repeat(event) { return }
   if song_typed(event) is some(song) { return game.pick_up(song) }
   match @listener.press(event, commands) {
-    some(:pencil) => game.choose(if game.tool == :pencil { :pen } else { :pencil })
-    some(:strike) => game.choose(if game.tool == :strike { :pen } else { :strike })
+    some(:pencil) => game.choose(if game.tool == :pencil { :place } else { :pencil })
+    some(:strike) => game.choose(if game.tool == :strike { :place } else { :strike })
     some(:hint) => game.ask_for_hint()
     some(:undo) => game.undo_move()
     some(:redo) => game.redo_move()
@@ -37,10 +38,10 @@ pub fn press_in(target: Target, event: KeyEvent) {
     "ArrowRight" => move_focus(target, 1, 0)
     "ArrowUp" => move_focus(target, 0, -1)
     "ArrowDown" => move_focus(target, 0, 1)
-    "Backspace" | "Delete" => game.use(:eraser, target)
+    "Backspace" | "Delete" => game.use(:key, :erase, target)
     else => {
       game.pick_up(song_typed(event) else return)
-      game.use(if event.shift { :pencil } else { game.tool }, target)
+      game.use(:key, if event.shift { :pencil } else { game.tool }, target)
     }
   }
 
@@ -51,8 +52,8 @@ pub fn press_in(target: Target, event: KeyEvent) {
 pub fn id_of(target: Target) -> HtmlName {
   match target {
     :square(cell) => "cell-{cell.week + 1}-{cell.position}"
-    :tray(week, :ruled_in) => "in-{week + 1}"
-    :tray(week, _) => "out-{week + 1}"
+    :tray(week, :ins) => "in-{week + 1}"
+    :tray(week, :outs) => "out-{week + 1}"
   }
 }
 
@@ -70,7 +71,7 @@ fn column_of(week: Week) -> List<Target> {
   squares =
     List.filled_by(game.shape.positions, row => Target.square(Cell { week, position: row + 1 }))
   if game.is_solved { return squares }
-  squares + [Target.tray(week, :ruled_in), :tray(week, :ruled_out)]
+  squares + [Target.tray(week, :ins), :tray(week, :outs)]
 }
 
 fn has_modifier(event: KeyEvent) -> Bool { event.ctrl or event.meta or event.alt }

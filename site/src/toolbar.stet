@@ -1,14 +1,15 @@
 // The tools and buttons under the chart.
 import icons { Icon }
-import ./game { Tool }
+import ./game
+import ./tools { Tool }
 
 pub view Toolbar() {
   <div class="toolbar">
     <div class="segmented" role="group" aria-label="Tool">
-      <ToolButton tool={:pen}><Icon name={icons.disc_3}/>"Place"</ToolButton>
+      <ToolButton tool={:place}><Icon name={icons.disc_3}/>"Place"</ToolButton>
       <ToolButton tool={:pencil}><Icon name={icons.pencil}/>"Pencil"</ToolButton>
       <ToolButton tool={:strike}><Icon name={icons.slash}/>"Strike"</ToolButton>
-      <ToolButton tool={:eraser}><Icon name={icons.eraser}/>"Erase"</ToolButton>
+      <ToolButton tool={:erase}><Icon name={icons.eraser}/>"Erase"</ToolButton>
     </div>
     <IconButton label="Undo" disabled={not game.history.can_undo()} on.click={game.undo_move()}>
       <Icon name={icons.undo_2}/>
