@@ -90,6 +90,9 @@ pub fn find_hint(puzzle: Puzzle, board: Board) -> Hint? {
     }
   }
 
+  // Rulings cite a remark or the rule, since those that the board alone gives are plain already.
+  claim result is not some(:rulings(_, _, :board_alone))
+
   if board.records.first_where(record => not record.is_right(puzzle.answer)) is some(wrong) {
     return Hint.mistake(wrong)
   }
@@ -171,11 +174,12 @@ fn next_record(board: Board, shape: Shape, basis: Basis) -> Mark? {
 
 // The song and the basis that cross out the most places, which keeps the hints few.
 fn most_telling(board: Board, shape: Shape, bases: [Basis]) -> (Song, Basis)? {
-  claim if result is some((_, basis)) { bases.has(basis) }
+  claim if result is some((_, basis)) { bases.has(basis) and basis != :board_alone }
 
   plain = face_value.options_on(board, shape)
   var best: (Song, Basis)? = none, most = 0
   for basis in bases {
+    if basis == :board_alone { continue }
     options = basis.options(board, shape)
     for song in 0..shape.songs {
       crossed_out = places_left(plain, song) - places_left(options, song)

@@ -1,14 +1,15 @@
 // The end of the tape, which is heard once the chart is restored.
 import icons { Icon }
 import ./artwork { Record }
-import ./chart { Chart }
+import ./chart { Chart, Week }
 import ./countdown
 import ./game
 import ./lines { Move }
+import ./phrases { week_name, weeks_name }
 import ./shelf { address_of }
 import ./singles { Single }
 import ./standings { biggest_hit, standings_of }
-import ./wording { counted, listed }
+import ./wording { counted }
 
 pub view SignOff() {
   live standings = standings_of(game.puzzle.answer)
@@ -66,15 +67,13 @@ fn salute(climbs: [Move], singles: [Single]) -> Text? {
   places = counted(first.places_gained(), "place")
   if climbs.size == 1 {
     title = singles[first.song].title
-    return "The summer's biggest climb was {title}, up {places} in week {first.week + 1}."
+    return "The summer's biggest climb was {title}, up {places} in {week_name(first.week)}."
   }
 
   var mentions = List<Text>()
   for song, single in singles {
-    weeks = climbs.filter(climb => climb.song == song).map(climb => climb.week + 1)
-    if weeks.is_empty() { continue }
-    noun = if weeks.size == 1 { "week" } else { "weeks" }
-    mentions.push("{single.title} in {noun} {listed(weeks, "and")}")
+    weeks: List<Week> = climbs.filter(climb => climb.song == song).map(climb => climb.week)
+    if not weeks.is_empty() { mentions.push("{single.title} in {weeks_name(weeks)}") }
   }
 
   // Some titles have a comma.

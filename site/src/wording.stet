@@ -40,20 +40,6 @@ pub fn counted(count: Int, noun: Str) -> Text {
   if count == 1 { "one {noun}" } else { "{numbers[count]} {noun}s" }
 }
 
-// As in "1, 2 or 4".
-pub fn listed(items: [Int], conjunction: Str) -> Text {
-  var text = ""
-  for index, number in items {
-    if index > 0 {
-      text.add(if index == items.size - 1 { " {conjunction} " } else { ", " })
-    }
-
-    text.add("{number}")
-  }
-
-  text
-}
-
 // A $ stands for the song, and a % for its rival.
 fn ways_to_say(news: News) -> List<Text> {
   match news {
