@@ -1,7 +1,7 @@
 // The line under the chart, which says what to do or what has gone wrong.
 import ./coach_words { advice, explain, lesson_from, trouble }
 import ./game
-import ./wording { heading_of, line_for }
+import ./wording { heading_of }
 
 pub view Coach() {
   live hint = if game.refusal is none { game.hint } else { none }
@@ -34,11 +34,11 @@ pub view Coach() {
 }
 
 view Quote(index: Size) {
-  clue = game.puzzle.clues.get(index) else return
+  saying = game.script.get(index) else return
 
   <blockquote>
-    <b>"{heading_of(clue.remark.week())}: "</b>
-    for at, piece in line_for(clue.remark, index) key at {
+    <b>"{heading_of(saying.remark.week())}: "</b>
+    for at, piece in saying.pieces key at {
       match piece {
         :words(words) => "{words}"
         :title(song, punctuation) => "{game.title_of(song)}{punctuation}"

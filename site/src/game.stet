@@ -14,6 +14,7 @@ import ./shelf
 import ./singles { singles_on }
 import ./tapes { Tape }
 import ./tools { Gesture, Hand, Refusal, Target, Tool, effect_of }
+import ./wording { script_for }
 
 // All that the coach remembers. It's about the records and rulings as they stand, so it starts
 // afresh when one of them changes, and with each new hint.
@@ -43,6 +44,9 @@ pub live tape = shelf.tape
 pub live puzzle = make_puzzle(@tape)
 pub live shape = @puzzle.shape()
 pub live singles = singles_on(@tape)
+
+// The host's words for each remark, which the transcript shows and the coach quotes.
+pub live script = script_for(@puzzle.clues)
 
 pub live board = shelf.board_for(@puzzle.answer)
 pub live verdicts = head_count.verdicts_on(@board, @shape, @puzzle.clues)

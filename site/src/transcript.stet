@@ -4,7 +4,7 @@ import ./chart { Song, Week, week_count }
 import ./clues { Verdict }
 import ./game
 import ./sign_off { SignOff }
-import ./wording { heading_of, line_for, small_talk }
+import ./wording { heading_of, small_talk }
 
 pub view Transcript() {
   <section class="transcript light" aria-label="Transcript" key={game.tape.seed()}>
@@ -49,7 +49,7 @@ view Lines(week: Week?) {
 }
 
 view Line(index: Size) {
-  clue = game.puzzle.clues.get(index) else return
+  saying = game.script.get(index) else return
 
   verdict = game.verdicts[index]
 
@@ -57,14 +57,14 @@ view Line(index: Size) {
     id="remark-{index}"
     class="remark {verdict.name}"
     class.cited={game.cited == index}
-    class.named={game.held is some(song) and clue.remark.names(song)}
+    class.named={game.held is some(song) and saying.remark.names(song)}
   >
     <span class="verdict" role="img" aria-label={meaning_of(verdict)}>
       if verdict == :kept { <Icon name={icons.check}/> }
       if verdict == :broken { <Icon name={icons.x}/> }
     </span>
     <p>
-      for at, piece in line_for(clue.remark, index) key at {
+      for at, piece in saying.pieces key at {
         match piece {
           :words(words) => "{words}"
           :title(song, punctuation) => <span class="unbroken">

@@ -1,12 +1,26 @@
 // Puts remarks into the host's words. However it's dressed up, a line says no more than its remark.
 import ./chart { Song, Week, week_count }
+import ./clues { Clue }
 import ./remarks { Honor, News, Remark }
 
 // A title holds on to the punctuation after it, so that a line doesn't break between them.
 pub type Piece = words(Text) | title(song: Song, punctuation: Text)
 
+// A remark, in the words that the host used for it.
+pub data Saying { remark: Remark, pieces: List<Piece> }
+
+// A tape's remarks, each put in a way that goes by its place on the tape.
+pub fn script_for(clues: [Clue]) -> List<Saying> {
+  var script = List<Saying>()
+  for index, clue in clues {
+    script.push(Saying { remark: clue.remark, pieces: line_for(clue.remark, index) })
+  }
+
+  script
+}
+
 // Different numbers for `variety` give different ways of saying the same thing.
-pub fn line_for(remark: Remark, variety: Size) -> List<Piece> {
+fn line_for(remark: Remark, variety: Size) -> List<Piece> {
   ways = ways_to_say(remark.news)
   var pieces = List<Piece>(), words = ""
   for index, word in ways[variety % ways.size].words().list() {
