@@ -29,6 +29,11 @@ pub fn Mark.is_within(self, shape: Shape) -> Bool {
   @song < shape.songs and @cell.position <= shape.positions
 }
 
+// Whether the two can't both stand, since they share a square, or a song and a week.
+fn Mark.displaces(self, other: Mark) -> Bool {
+  @cell == other.cell or (@song == other.song and @cell.week == other.cell.week)
+}
+
 // The ruling that says this mark is wrong.
 pub fn Mark.strike(self) -> Ruling {
   Ruling { song: @song, week: @cell.week, kind: :struck(@cell.position) }
@@ -121,11 +126,11 @@ pub fn Board.position_of(self, song: Song, week: Week) -> Position? {
 // The record replaces any that's in its cell, and leaves any other cell that it had that week.
 pub fn Board.place(edit self, mark: Mark) {
   claim @song_at(mark.cell) == mark.song
-  claim every record in old @records { @records.has(record) or are_rivals(record, mark) }
+  claim every record in old @records { @records.has(record) or mark.displaces(record) }
   claim every record in @records { record == mark or (old @records).has(record) }
   claim @notes == old @notes and @rulings == old @rulings
 
-  @records.retain(record => not are_rivals(record, mark))
+  @records.retain(record => not mark.displaces(record))
   @records.push(mark)
 }
 
@@ -206,7 +211,7 @@ pub fn Board.strikes_at(self, cell: Cell) -> List<Song> {
 pub fn Board.has_room_for(self, note: Mark) -> Bool {
   claim result == (@song_at(note.cell) is none and @position_of(note.song, note.cell.week) is none)
 
-  not @records.any(record => are_rivals(record, note))
+  not @records.any(record => note.displaces(record))
 }
 
 pub fn Board.toggle_note(edit self, mark: Mark) {
@@ -248,10 +253,6 @@ pub fn Board.notes_at(self, cell: Cell) -> List<Song> {
   }
 
   songs
-}
-
-fn are_rivals(mark: Mark, other: Mark) -> Bool {
-  mark.cell == other.cell or (mark.song == other.song and mark.cell.week == other.cell.week)
 }
 
 pub fn Mark.is_right(self, chart: Chart) -> Bool {

@@ -32,7 +32,7 @@ pub fn Clue.verdict(self, options: Options) -> Verdict {
   if @facts.any(fact => fact.might_be(false, options)) { :open } else { :kept }
 }
 
-const listed = Band { best: 1, worst: max_positions }
+const on_chart = Band { best: 1, worst: max_positions }
 
 fn only(place: Place) -> Band { Band { best: place, worst: place } }
 
@@ -44,9 +44,9 @@ fn facts_of(remark: Remark) -> List<Fact> {
   song = remark.song
   match remark.news {
     :sits(week, position) => [:within(at(song, week), only(position))]
-    :enters(week) => goes(song, week, only(off_chart), listed)
+    :enters(week) => goes(song, week, only(off_chart), on_chart)
     :enters_at(week, position) => goes(song, week, only(off_chart), only(position))
-    :drops_out(week) => goes(song, week, listed, only(off_chart))
+    :drops_out(week) => goes(song, week, on_chart, only(off_chart))
     :climbs(week) => [:related(at(song, week), :above, at(song, week - 1))]
     :falls(week) => [:related(at(song, week - 1), :above, at(song, week))]
     :moves(week, distance) => [:related(at(song, week), :above_by(distance), at(song, week - 1))]
@@ -57,7 +57,7 @@ fn facts_of(remark: Remark) -> List<Fact> {
     :beats(week, rival) => [:related(at(song, week), :above, at(rival, week))]
     :just_beats(week, rival) => [:related(at(song, week), :above_by(1), at(rival, week))]
     :peaks(position) => peaks(song, position)
-    :lasts(weeks) => [:spends(song, listed, weeks, weeks)]
+    :lasts(weeks) => [:spends(song, on_chart, weeks, weeks)]
     :reigns(weeks) => [:spends(song, only(1), weeks, weeks)]
     :never_above(rival) => never_above(song, rival)
   }

@@ -83,7 +83,7 @@ fn ideas(chart: Chart, song: Song) -> List<News> {
   var found = rivals.map(rival => News.never_above(rival))
   for position in 1..=chart.shape.positions { found.push(:peaks(position)) }
   for weeks in 1..=week_count { found.extend([News.lasts(weeks), :reigns(weeks)]) }
-  for week in 0..week_count { found.append(standings(chart, week, rivals)) }
+  for week in 0..week_count { found.append(placings(chart, week, rivals)) }
   for week in 1..week_count { found.append(changes(chart, song, week, rivals)) }
   found
 }
@@ -92,7 +92,7 @@ spec fn are_rivals_of(song: Song, rivals: [Song], chart: Chart) -> Bool {
   every rival in rivals { rival < chart.shape.songs and rival != song }
 }
 
-fn standings(chart: Chart, week: Week, rivals: [Song]) -> List<News> {
+fn placings(chart: Chart, week: Week, rivals: [Song]) -> List<News> {
   claim every song: Song {
     if are_rivals_of(song, rivals, chart) {
       every news in result { makes_sense(news, song, chart) }

@@ -10,23 +10,25 @@ Draft is Json
 
 // `recent` has the tape that was last played in each show, with the latest at the end. The drafts
 // are private, since they may have been damaged, so board_for is the only way to a saved board.
-pub type Shelf {
+pub type Progress {
   pub readonly recent: List<Tape> = [],
   drafts: List<Draft> = [],
   restored: List<Tape> = [],
 }
 
-pub Shelf is Json
+pub Progress is Json
 
-pub fn Shelf.new() -> Shelf { Shelf {} }
+pub fn Progress.new() -> Progress { Progress {} }
 
 // Leaves out just the entries that are damaged. Returns none if the text isn't a JSON object.
-pub fn Shelf.read(text: Str) -> Shelf? {
+pub fn Progress.read(text: Str) -> Progress? {
   // Decoding fills in whatever is missing, so a save is intact only if it's written back the same.
-  if json.try_decode<Shelf>(text) is some(shelf) and json.encode(shelf) == text { return shelf }
+  if json.try_decode<Progress>(text) is some(progress) and json.encode(progress) == text {
+    return progress
+  }
 
   save = try json.parse_object(text)
-  Shelf {
+  Progress {
     recent: items_of(save.at("recent")).filter_map(name => tape_named(name)),
     drafts: items_of(save.at("drafts")).filter_map(draft => salvage_draft(draft)),
     restored: items_of(save.at("restored")).filter_map(name => tape_named(name)),
@@ -60,15 +62,15 @@ fn readable<T: Json + Owned>(list: json.Node) -> List<T> {
 
 fn items_of(list: json.Node) -> json.Items { list.as_list() else json.no_items }
 
-pub fn Shelf.restored_in(self, show: Show) -> Int {
+pub fn Progress.restored_in(self, show: Show) -> Int {
   Set.of(@restored.filter(tape => tape.show == show)).size
 }
 
-fn Shelf.draft_of(self, tape: Tape) -> Board? {
+fn Progress.draft_of(self, tape: Tape) -> Board? {
   @drafts.first_where(draft => draft.tape == tape)?.board
 }
 
-pub fn Shelf.board_for(self, tape: Tape, answer: Chart) -> Board {
+pub fn Progress.board_for(self, tape: Tape, answer: Chart) -> Board {
   // Whatever was saved, every mark has a song on the tape and a square on its chart.
   claim result.is_within(answer.shape)
 
@@ -88,8 +90,8 @@ pub fn Shelf.board_for(self, tape: Tape, answer: Chart) -> Board {
   if @restored.has(tape) { Board.showing(answer) } else { Board() }
 }
 
-// A finished board isn't stored, since it's the tape's answer. That keeps the shelf small.
-pub fn Shelf.keep(edit self, tape: Tape, board: Board, answer: Chart) {
+// A finished board isn't stored, since it's the tape's answer. That keeps the save small.
+pub fn Progress.keep(edit self, tape: Tape, board: Board, answer: Chart) {
   // The player gets back what was kept.
   claim if board.shows(answer) {
     @board_for(tape, answer).shows(answer)

@@ -86,14 +86,14 @@ test "a saved tape with any letter of its name spoiled or missing is dropped, an
   tape: Tape,
   other: Tape,
 ) {
-  rest = Shelf {
+  rest = Progress {
     recent: [other],
     drafts: [Draft { tape: other, board: board_from("AB") }],
     restored: [other],
   }
 
   name = json.encode(tape)
-  expect Shelf.read(save_naming(name, other))?.restored == [tape, other]
+  expect Progress.read(save_naming(name, other))?.restored == [tape, other]
 
   var spoiled: List<Text> = [
     `{}`,
@@ -110,7 +110,9 @@ test "a saved tape with any letter of its name spoiled or missing is dropped, an
     }
   }
 
-  for damaged_name in spoiled { expect Shelf.read(save_naming(damaged_name, other)) == rest }
+  for damaged_name in spoiled {
+    expect Progress.read(save_naming(damaged_name, other)) == rest
+  }
 }
 
 test "a list or a draft of the wrong shape loses nothing else" {
@@ -122,7 +124,7 @@ test "a list or a draft of the wrong shape loses nothing else" {
     `"drafts":[{"tape":{"show":"teatime","number":1},"board":{}}]`,
   )
 
-  expect Shelf.read(`{"restored":[{"show":"breakfast","number":5}],` + spoiled + `}`)
+  expect Progress.read(`{"restored":[{"show":"breakfast","number":5}],` + spoiled + `}`)
       ?.restored_in(:breakfast)
     == 1
 }
@@ -143,19 +145,20 @@ test "a copy of a damaged save is kept when the next move replaces it" {
 
 // The board that's loaded for the small chart, from a save that has this draft.
 fn loaded(board: Str) -> Board? {
-  Shelf.read(save_of(drafts: [breakfast_draft(1, board)]))?.board_for(Tape {}, small_chart())
+  Progress.read(save_of(drafts: [breakfast_draft(1, board)]))?.board_for(Tape {}, small_chart())
 }
 
 test "an undamaged save is read the same, whether whole or an entry at a time" (tapes: List<Tape>) {
-  var shelf = Shelf()
+  var progress = Progress()
   for index, tape in tapes {
     weeks = if index % 2 == 0 { "A. .B" } else { "AB AB AB BC CB CD" }
     var board = board_from(weeks, [ruled_in(b, 0), struck(a, 1, 1)])
     board.toggle_note(mark(a, 2, 1))
-    shelf.keep(tape, board, small_chart())
+    progress.keep(tape, board, small_chart())
   }
 
-  expect Shelf.read(json.encode(shelf)) == shelf and Shelf.read(json.encode(shelf) + " ") == shelf
+  expect Progress.read(json.encode(progress)) == progress
+    and Progress.read(json.encode(progress) + " ") == progress
 }
 
 test "a save from before there were rulings still opens" {

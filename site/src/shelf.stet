@@ -3,10 +3,10 @@ import router
 import storage
 import ./board { Board }
 import ./chart { Chart }
-import ./progress { Shelf }
+import ./progress { Progress }
 import ./tapes { Show, Tape }
 
-live saved = storage.slot("shelf", Shelf(), from_text: Shelf.read)
+live saved = storage.slot("shelf", Progress(), from_text: Progress.read)
 
 // This is read just once, so that playing in another tab doesn't change the tape in this one.
 var resumed = @saved.value.recent.last() else Tape {}
