@@ -15,6 +15,10 @@
   --ink: #261a1e;
   --lamp: #ffb43a;
   --alarm: #ff5d5d;
+
+  /* The remark that a hint rests on, both in the transcript and in the coach's quote. */
+  --cited: #ffe39c;
+  --cited-edge: #d98a00;
 }
 
 /* The look's surfaces are gray, and the studio's are plum. The studio is always dark. */

@@ -33,6 +33,7 @@ small { font-size: 0.7rem; color: var(--faded) }
   .crowded b { display: none }
 }
 
+/* The crate's height here counts in --rest-of-desk-height, in app.css. */
 @media (max-width: 56rem) {
   b, small { display: none }
   button { padding: 0.4rem 0 }

@@ -1,7 +1,7 @@
 .chart {
   --rail: 2.75rem;
   --heading: 2.1rem;
-  --tray: 1.9rem;
+  --tray: var(--tray-height);
   position: relative;
   flex: 1;
   overflow: hidden;
@@ -176,12 +176,13 @@
 @keyframes appear { from { opacity: 0 } }
 @keyframes land { from { scale: 1.35; rotate: -70deg; opacity: 0 } }
 
+/* These heights are set in app.css, which adds them up for the pinned desk. */
 @media (max-width: 56rem) {
-  .chart { --rail: 1.5rem; --heading: 1.5rem; --line: 5px; flex: none }
+  .chart { --rail: 1.5rem; --heading: var(--narrow-heading-height); --line: 5px; flex: none }
   [role="grid"] { position: relative }
   [role="rowheader"] { font-size: 1rem }
   .weeks, .label { font-size: 0.62rem; letter-spacing: 0.02em }
-  .positions { flex: none; height: 2.6rem }
+  .positions { flex: none; height: var(--narrow-row-height) }
 }
 
 /* Forced colors take away fills and shadows. What a hint marks is then dashed, and what's

@@ -6,8 +6,13 @@ section {
   border-radius: 12px;
   background: linear-gradient(160deg, #47224a, var(--studio));
   color: var(--cream);
-  scroll-margin: 26.5rem 0 1rem;
   animation: rise 0.5s;
+
+  /* The first of come_into_view's two scrolls leaves about a desk's height above the sign-off. That
+     applies in every window: a wide one's transcript then goes right to its top, and a short, narrow
+     one leaves that room for the chart, if it's scrolling up. It can be 0.3rem short of a pinned
+     desk, since the second scroll, to the header, makes that up. */
+  scroll-margin: calc(var(--restored-desk-height) - 0.3rem) 0 1rem;
 }
 
 header { display: grid; grid-template-columns: auto 1fr; align-items: center; gap: 0.5rem 0.9rem; scroll-margin: 2rem 0 0.5rem }
@@ -24,9 +29,10 @@ li b { text-align: right; font-variant-numeric: tabular-nums }
 small { font-size: 0.72rem; color: var(--faded) }
 footer { display: flex; flex-wrap: wrap; gap: 0.5rem }
 
-/* The host's words have to clear the tallest restored chart, which sticks to the top of a phone. */
+/* The host's words have to clear the desk, in the windows where app.css pins it. The 1.2rem is
+   the section's padding above them, and a little air. */
 @media (max-width: 56rem) and (min-height: 40rem) {
-  header { scroll-margin-top: 28rem }
+  header { scroll-margin-top: calc(var(--restored-desk-height) + 1.2rem) }
 }
 
 @media (forced-colors: active) {

@@ -1,3 +1,4 @@
+/* The toolbar's height counts in --rest-of-desk-height, in app.css. */
 .toolbar { container-type: inline-size; position: relative; display: flex; align-items: center; gap: 0.25rem }
 .segmented { margin-right: 0.4rem; background: var(--console) }
 .segmented [aria-pressed="true"] { background: var(--cream); color: var(--ink) }

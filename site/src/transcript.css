@@ -50,7 +50,7 @@ li p { margin: 0 }
 .kept { color: var(--pale-ink) }
 .kept .title { background: color-mix(in oklab, var(--song) 40%, var(--cream)); color: #55464a }
 .broken { background: #ffd3c8 }
-.cited { background: #ffe39c; box-shadow: inset 0 0 0 1.5px #d98a00 }
+.cited { background: var(--cited); box-shadow: inset 0 0 0 1.5px var(--cited-edge) }
 
 .verdict {
   display: grid;
@@ -89,9 +89,10 @@ li p { margin: 0 }
   .pages { padding-inline: 0.3rem }
 }
 
-/* Whatever is scrolled or tabbed to has to clear the chart, which sticks to the top of a phone. */
+/* Whatever is scrolled or tabbed to has to clear the desk, in the windows where app.css pins it.
+   The 2.9rem is to spare, for a coach whose words take more than two lines. */
 @media (max-width: 56rem) and (min-height: 40rem) {
-  .remark, .pages :global(:is(a, button)) { scroll-margin: 33.5rem 0 1rem }
+  .remark, .pages :global(:is(a, button)) { scroll-margin: calc(var(--desk-height) + 2.9rem) 0 1rem }
 }
 
 @media (forced-colors: active) {
