@@ -1,10 +1,31 @@
 // The page as a whole.
 import test_tabs { css, open_tab, wait }
-import ./player { fill_in }
+import ./player { coach, fill_in, square, tray }
 import ./saves { open_restored }
 import ./sight { is_readable }
 
 with test_tabs
+
+test "the first moves in README.md go as it says" {
+  tab = open_tab("/?show=breakfast&tape=1")
+  tab.click("Pick up Foam Party Blues")
+  tab.click(square(2, 4))
+  expect tab.texts(css(".kept")) == ["That was Foam Party Blues, this week's number four."]
+  expect tab.texts(css(".tally")) == ["1/14 fit"]
+  tab.click(tray("out", 3))
+  expect tab.texts(css(".kept"))[1]
+    == "Hankies out. Foam Party Blues has just dropped off the chart."
+  expect tab.texts(css(".tally")) == ["2/14 fit"] and tab.count(css(".lines .tail")) == 1
+  tab.click("Hint")
+  expect coach(tab)
+    == "Your chart and the highlighted remark are enough to settle number 1 in week 2."
+  expect tab.texts(css(".cited")) == ["A second straight week at number one for Barefoot Radar."]
+  tab.click("Reveal it")
+  expect tab.name_of(square(2, 1)) == "Week 2, number 1: Barefoot Radar"
+  tab.click("Pick up Barefoot Radar")
+  tab.click(square(3, 1))
+  expect tab.count(css(".lines .song-1:not(.tail)")) == 1
+}
 
 test "a full chart wins only when it's right" {
   tab = open_tab("/")
