@@ -20,6 +20,7 @@ pub fn is_comeback(board: Board, shape: Shape, song: Song, week: Week) -> Bool {
       and is_on_chart(board, shape, song, week)
   }
 
+  // The code looks for the earlier week among those before the gap, which comes to the same.
   prove every earlier: Week, gap: Week {
     if earlier < gap and is_on_chart(board, shape, song, earlier) {
       any before in 0..gap { is_on_chart(board, shape, song, before) }

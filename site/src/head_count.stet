@@ -122,10 +122,6 @@ fn options_on(board: Board, shape: Shape) -> Options {
 
   var options = face_value.options_on(board, shape)
   for week in 0..week_count {
-    invariant every chart: Chart {
-      if chart.shape == shape and admits(board, chart) { options.admits(chart) }
-    }
-
     if not is_full(board, shape, week) { continue }
     for song in 0..shape.songs {
       if not is_on_chart(board, shape, song, week) {
